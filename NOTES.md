@@ -1,0 +1,16 @@
+# Notes
+
+## Open questions
+- **What should a missing value do to the map?** The spec says only that it's reported and isn't zero. A map that shows an unsized region beside sized ones can mislead, so by default the call fails and names every such region. A caller can ask to carry on, and those regions then keep the area that they had.
+- **What is the frame?** It's taken to be a rectangle that holds the whole map, before and after. Its corners stay put, and a point on one of its sides slides along that side.
+- **What is the total area error?** It's taken to be the sum of each region's distance from its target area, as a share of the whole map's area. One region's own error may rise in a step.
+- **When do two regions share a border?** Coordinates carry rounding noise, so points within a billionth of the frame's size count as one point, and a point that near an edge counts as on it. Neighbors are judged after that.
+
+## Rules that must always hold
+1. Regions that shared a border still share exactly the same border points.
+2. Regions that didn't touch still don't.
+3. No step folds the map or makes borders cross, and nothing leaves the frame.
+4. No step increases the total area error.
+5. A missing value is reported, and is never treated as zero.
+6. The areas and errors that I'm told are those of the shapes that I get.
+7. A point that I carry through the warp stays in its region.
