@@ -1,0 +1,67 @@
+// The map is kept on a fine grid of whole numbers, so that rounding can never give a wrong answer
+// to which side of a line a point is on.
+
+import vectors { Vec2, vec2 }
+import ./shapes { Frame, Point, Problem }
+
+// A cell is about a trillionth of the frame, and a product of three coordinates fits in an i128.
+const grid_bits = 40
+
+pub type Coordinate = Int where 0 <= it <= 1 << grid_bits
+pub data GridPoint { x: Coordinate, y: Coordinate }
+
+// Covers a frame, from (0, 0) to `corner`. A cell's size is a power of two and the origin is a
+// multiple of it, so every grid point is exactly a Point, and what holds here holds for the caller.
+pub type Grid { origin: Point, pub readonly cell: F64, pub readonly corner: GridPoint }
+
+pub fn Grid.new(frame: Frame) -> Grid fails Problem {
+  width = frame.max.x - frame.min.x
+  height = frame.max.y - frame.min.y
+  if not (width > 0.0 and height > 0.0 and (width * height).is_finite()) { fail :bad_frame }
+
+  // Far from zero, floats are coarser than the finest grid, and the cells have to be as well.
+  farthest =
+    max(max(frame.min.x.abs(), frame.max.x.abs()), max(frame.min.y.abs(), frame.max.y.abs()))
+  cell = 1.0.ldexp(max(max(width, height).frexp().1 - grid_bits, farthest.frexp().1 - 53))
+  if not (cell * cell).is_finite() or cell * cell < F64.smallest_normal() { fail :bad_frame }
+
+  // Rounding inward keeps every grid point inside the frame.
+  origin = Point { x: (frame.min.x / cell).ceil() * cell, y: (frame.min.y / cell).ceil() * cell }
+  columns = ((frame.max.x / cell).floor() - origin.x / cell).to_int(1, 1 << grid_bits)
+  rows = ((frame.max.y / cell).floor() - origin.y / cell).to_int(1, 1 << grid_bits)
+  corner = GridPoint { x: columns else fail :bad_frame, y: rows else fail :bad_frame }
+  Grid { origin, cell, corner }
+}
+
+// Returns the nearest grid point to a point of the frame.
+pub fn Grid.nearest(self, point: Point) -> GridPoint {
+  GridPoint {
+    x: ((point.x - @origin.x) / @cell).round().to_int_clamped(0, @corner.x),
+    y: ((point.y - @origin.y) / @cell).round().to_int_clamped(0, @corner.y),
+  }
+}
+
+pub fn Grid.point(self, at: GridPoint) -> Point {
+  Point { x: @origin.x + F64(at.x) * @cell, y: @origin.y + F64(at.y) * @cell }
+}
+
+// Returns twice the triangle's area. It's positive if a, b and c run counterclockwise, with y up.
+pub fn turn(a: GridPoint, b: GridPoint, c: GridPoint) -> i128 {
+  claim never panics
+
+  // This is the shoelace formula.
+  claim result == a.x * b.y - b.x * a.y + b.x * c.y - c.x * b.y + c.x * a.y - a.x * c.y
+
+  i128(b.x - a.x) * (c.y - a.y) - i128(b.y - a.y) * (c.x - a.x)
+}
+
+// Says whether the angle at `apex` is over 90 degrees.
+pub fn is_obtuse(a: GridPoint, apex: GridPoint, b: GridPoint) -> Bool {
+  i128(a.x - apex.x) * (b.x - apex.x) + i128(a.y - apex.y) * (b.y - apex.y) < 0
+}
+
+pub fn GridPoint.to(self, other: GridPoint) -> Vec2<F64> {
+  vec2(F64(other.x - @x), F64(other.y - @y))
+}
+
+pub fn GridPoint.distance(self, other: GridPoint) -> F64 { @to(other).length() }

@@ -1,0 +1,26 @@
+// What a caller brings, in the caller's own coordinates, and what can be wrong with it.
+
+pub data Point { x: F64, y: F64 }
+
+// A rectangle that holds the map, both before and after it's resized.
+pub data Frame { min: Point, max: Point }
+
+// A ring may run either way round, and may repeat its first point at the end.
+pub data Polygon { outline: List<Point>, holes: List<List<Point>> = [] }
+
+// A region's polygons, such as a mainland and its islands, share its one value.
+pub data Region { name: Text, polygons: List<Polygon>, value: F64? }
+
+pub type Problem = | bad_frame
+
+pub Problem is Shown {
+  fn text(self) -> Text {
+    match self {
+      :bad_frame => "the frame needs a finite width, height and area, all above zero"
+    }
+  }
+}
+
+pub fn Frame.has(self, point: Point) -> Bool {
+  @min.x <= point.x <= @max.x and @min.y <= point.y <= @max.y
+}
