@@ -11,12 +11,16 @@ pub data Polygon { outline: List<Point>, holes: List<List<Point>> = [] }
 // A region's polygons, such as a mainland and its islands, share its one value.
 pub data Region { name: Text, polygons: List<Polygon>, value: F64? }
 
-pub type Problem = | bad_frame
+// Each text is a region's name.
+pub type Problem = bad_frame | missing_values(List<Text>) | bad_value(Text) | all_values_zero
 
 pub Problem is Shown {
   fn text(self) -> Text {
     match self {
       :bad_frame => "the frame needs a finite width, height and area, all above zero"
+      :missing_values(names) => "these regions have no value: {names.join(", ")}"
+      :bad_value(name) => "the value of {name} is negative or isn't finite"
+      :all_values_zero => "every value is zero, so there's nothing to share the area by"
     }
   }
 }

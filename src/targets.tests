@@ -1,0 +1,37 @@
+fn valued(values: [F64?]) -> List<Region> {
+  List.filled_by(values.size, i => Region { name: "r{i}", polygons: [], value: values[i] })
+}
+
+test "values share out the area in proportion" {
+  expect target_areas(valued([1.0, 3.0, 0.0]), [2.0, 2.0, 4.0]) == [2.0, 6.0, 0.0]
+}
+
+test "values whose sum would overflow still share it" {
+  expect target_areas(valued([1.5e308, 1.5e308]), [1.0, 3.0]) == [2.0, 2.0]
+}
+
+test "a region with no value keeps its area, and gives none of it to the others" {
+  expect target_areas(valued([1.0, none, 3.0]), [2.0, 5.0, 2.0]) == [1.0, 5.0, 3.0]
+}
+
+test "every missing value is named, whether or not it's refused" {
+  regions = valued([none, 0.0, 2.0, none])
+  expect check_values(regions, :refuse) fails :missing_values(["r0", "r3"])
+  expect check_values(regions, :keep_area) == ["r0", "r3"]
+  expect check_values(valued([none]), :keep_area) == ["r0"]
+}
+
+test "a value that can't be an area is refused" {
+  value = each(-1.0, F64.nan(), F64.infinity())
+  expect check_values(valued([1.0, value]), :keep_area) fails :bad_value("r1")
+}
+
+test "values that are all zero are refused" {
+  expect check_values(valued([0.0, none, 0.0]), :keep_area) fails :all_values_zero
+}
+
+expect total_error([3.0, 1.0], [2.0, 2.0]) == 0.5
+expect total_error([], []) == 0.0
+expect relative_error(3.0, 2.0, 9.0) == 0.5
+expect relative_error(1.0, 2.0, 9.0) == -0.5
+expect relative_error(1.0, 0.0, 4.0) == 0.25
