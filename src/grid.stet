@@ -10,6 +10,8 @@ const grid_bits = 40
 pub type Coordinate = Int where 0 <= it <= 1 << grid_bits
 pub data GridPoint { x: Coordinate, y: Coordinate }
 
+pub const farthest = GridPoint { x: 1 << grid_bits, y: 1 << grid_bits }
+
 // Covers a frame, from (0, 0) to `corner`. A cell's size is a power of two and the origin is a
 // multiple of it, so every grid point is exactly a Point, and what holds here holds for the caller.
 pub type Grid { origin: Point, pub readonly cell: F64, pub readonly corner: GridPoint }
@@ -20,9 +22,9 @@ pub fn Grid.new(frame: Frame) -> Grid fails Problem {
   if not (width > 0.0 and height > 0.0 and (width * height).is_finite()) { fail :bad_frame }
 
   // Far from zero, floats are coarser than the finest grid, and the cells have to be as well.
-  farthest =
+  magnitude =
     max(max(frame.min.x.abs(), frame.max.x.abs()), max(frame.min.y.abs(), frame.max.y.abs()))
-  cell = 1.0.ldexp(max(max(width, height).frexp().1 - grid_bits, farthest.frexp().1 - 53))
+  cell = 1.0.ldexp(max(max(width, height).frexp().1 - grid_bits, magnitude.frexp().1 - 53))
   if not (cell * cell).is_finite() or cell * cell < F64.smallest_normal() { fail :bad_frame }
 
   // Rounding inward keeps every grid point inside the frame.

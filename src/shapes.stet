@@ -12,7 +12,13 @@ pub data Polygon { outline: List<Point>, holes: List<List<Point>> = [] }
 pub data Region { name: Text, polygons: List<Polygon>, value: F64? }
 
 // Each text is a region's name.
-pub type Problem = bad_frame | missing_values(List<Text>) | bad_value(Text) | all_values_zero
+pub type Problem =
+  | bad_frame
+  | missing_values(List<Text>)
+  | bad_value(Text)
+  | all_values_zero
+  | outside_frame(Text, Point)
+  | no_area(Text)
 
 pub Problem is Shown {
   fn text(self) -> Text {
@@ -21,10 +27,19 @@ pub Problem is Shown {
       :missing_values(names) => "these regions have no value: {names.join(", ")}"
       :bad_value(name) => "the value of {name} is negative or isn't finite"
       :all_values_zero => "every value is zero, so there's nothing to share the area by"
+      :outside_frame(name, at) => "{name} has a point outside the frame, at {at.x}, {at.y}"
+      :no_area(name) => "{name} has no area to resize"
     }
   }
 }
 
 pub fn Frame.has(self, point: Point) -> Bool {
   @min.x <= point.x <= @max.x and @min.y <= point.y <= @max.y
+}
+
+// Returns the outline, and then the holes.
+pub fn Polygon.rings(self) -> List<List<Point>> {
+  var rings: List<List<Point>> = [@outline]
+  rings.extend(@holes)
+  rings
 }

@@ -1,0 +1,159 @@
+// The regions' rings, joined up. A point that several rings share is stored once, and they refer to
+// it by its index, so however it moves, it stays shared.
+
+import ./grid { Grid, GridPoint, is_obtuse, turn }
+import ./nearby { PointTree }
+import ./shapes { Frame, Point, Polygon, Problem, Region }
+
+pub data Ring {
+  region: Int,
+  corners: List<Int>,
+  is_hole: Bool,
+  repeats_first: Bool,
+  is_region_on_left: Bool = true,
+}
+
+// Each outline is followed by its holes, in the order that the caller gave them.
+pub data Borders { points: List<GridPoint>, rings: List<Ring>, region_count: Size }
+
+// Joins the regions wherever they're within `reach` of each other, which is measured in cells.
+pub fn join(regions: [Region], frame: Frame, grid: Grid, reach: F64) -> Borders fails Problem {
+  var borders = Borders { points: [], rings: [], region_count: regions.size }
+  for index, region in regions {
+    for polygon in region.polygons {
+      for position, ring in polygon.rings() {
+        var corners = List<Int>()
+        for point in ring {
+          if not frame.has(point) { fail :outside_frame(region.name, point) }
+          corners.push(borders.points.size)
+          borders.points.push(snap_to_frame(grid.nearest(point), grid.corner, reach))
+        }
+
+        repeats_first = ring.size > 1 and ring.first() == ring.last()
+        borders.rings.push(Ring { region: index, corners, is_hole: position > 0, repeats_first })
+      }
+    }
+  }
+
+  borders.merge_points(reach)
+  borders.add_junctions(reach)
+  for edit ring in borders.rings {
+    ring.is_region_on_left = (ring.twice_signed_area(borders.points) > 0) != ring.is_hole
+  }
+
+  for index, area in borders.areas(borders.points) {
+    if area <= 0.0 { fail :no_area(regions[index].name) }
+  }
+
+  borders
+}
+
+fn snap_to_frame(point: GridPoint, corner: GridPoint, reach: F64) -> GridPoint {
+  GridPoint { x: snap_to_ends(point.x, corner.x, reach), y: snap_to_ends(point.y, corner.y, reach) }
+}
+
+fn snap_to_ends(at: Int, end: Int, reach: F64) -> Int {
+  if F64(at) <= reach { 0 } else if F64(end - at) <= reach { end } else { at }
+}
+
+// Replaces each cluster of points with the first of them.
+fn Borders.merge_points(edit self, reach: F64) {
+  tree = PointTree(@points)
+  var kept = List<GridPoint>(), merged = List<Int?>.filled(@points.size, none)
+  for index, point in @points {
+    if merged[index] is not none { continue }
+    for other in tree.near(point, point, reach) {
+      if merged[other] is none { merged[other] = kept.size }
+    }
+
+    kept.push(point)
+  }
+
+  @points = kept
+  for edit ring in @rings {
+    ring.corners = ring.corners.map(corner => merged[corner] else panic("a point is near itself"))
+    ring.corners.dedup()
+    if ring.corners.size > 1 and ring.corners.first() == ring.corners.last() {
+      _ = ring.corners.pop()
+    }
+  }
+}
+
+// Where one ring's corner lies along another's edge, gives that edge the corner too.
+fn Borders.add_junctions(edit self, reach: F64) {
+  tree = PointTree(@points)
+  for edit ring in @rings {
+    ring.subdivide((from, to) => {
+      a = @points[from]
+      b = @points[to]
+      tree.near(a, b, reach)
+        .filter(index => is_obtuse(a, @points[index], b))
+        .min_by(index => ((a.distance(@points[index]) - b.distance(@points[index])).abs(), index))
+    })
+  }
+}
+
+// Splits each edge at the point that `split` names, and then its two parts, until it names no more.
+// It's given an edge's ends in the same order from both sides, so neighbors get the same points.
+pub fn Ring.subdivide(edit self, split: fn(Int, Int) -> Int?) {
+  var corners = List<Int>(), ahead = List<Int>()
+  for index, start in @corners {
+    var from = start
+    ahead.push(@corner_after(index))
+    while ahead.last() is some(to) {
+      if split(min(from, to), max(from, to)) is some(between) {
+        ahead.push(between)
+      } else {
+        corners.push(from)
+        from = to
+        _ = ahead.pop()
+      }
+    }
+  }
+
+  @corners = corners
+}
+
+pub fn Ring.corner_after(self, index: Int) -> Int {
+  @corners[if index + 1 == @corners.size { 0 } else { index + 1 }]
+}
+
+pub fn Ring.twice_signed_area(self, points: [GridPoint]) -> i128 {
+  var total: i128 = 0
+  for i in 2..@corners.size {
+    total += turn(points[@corners[0]], points[@corners[i - 1]], points[@corners[i]])
+  }
+
+  total
+}
+
+// Returns each region's area in cells, if the borders' points were at `points`.
+pub fn Borders.areas(self, points: [GridPoint]) -> List<F64> {
+  claim result.size == @region_count
+
+  var doubled = List<i128>.filled(@region_count, 0)
+  for ring in @rings {
+    area = ring.twice_signed_area(points)
+    doubled[ring.region] += if ring.is_region_on_left { area } else { -area }
+  }
+
+  doubled.map(area => F64(area) / 2.0)
+}
+
+// Returns each region's polygons, in the caller's coordinates.
+pub fn Borders.polygons(self, grid: Grid) -> List<List<Polygon>> {
+  var regions = List<List<Polygon>>.filled(@region_count, [])
+  for ring in @rings {
+    var points: List<Point> = ring.corners.map(corner => grid.point(@points[corner]))
+    if ring.repeats_first { points.push(points[0]) }
+
+    edit polygons = regions[ring.region]
+    if ring.is_hole {
+      polygons[polygons.size - 1].holes.push(points)
+    } else {
+      polygons.push(Polygon { outline: points })
+    }
+  }
+
+  regions
+}
