@@ -67,3 +67,25 @@ pub fn GridPoint.to(self, other: GridPoint) -> Vec2<F64> {
 }
 
 pub fn GridPoint.distance(self, other: GridPoint) -> F64 { @to(other).length() }
+
+// Says whether `point` is inside the circle through a counterclockwise triangle. It's false if
+// that's too close to call, so a loop that acts on it always makes real progress.
+pub fn is_in_circle(a: GridPoint, b: GridPoint, c: GridPoint, point: GridPoint) -> Bool {
+  (u, v, w) = (point.to(a), point.to(b), point.to(c))
+  (uu, vv, ww) = (u.length_squared(), v.length_squared(), w.length_squared())
+  depth = uu * v.cross(w) + vv * w.cross(u) + ww * u.cross(v)
+  depth > 1e-14 * (uu * cross_size(v, w) + vv * cross_size(w, u) + ww * cross_size(u, v))
+}
+
+fn cross_size(u: Vec2<F64>, v: Vec2<F64>) -> F64 { (u.x * v.y).abs() + (u.y * v.x).abs() }
+
+// Returns a key that sorts nearby points close together, by interleaving their top bits.
+pub fn GridPoint.z_order(self) -> Int { spread_bits(@x >> 10) | (spread_bits(@y >> 10) << 1) }
+
+fn spread_bits(number: Int) -> Int {
+  var bits = (number | (number << 16)) & 0x0000_ffff_0000_ffff
+  bits = (bits | (bits << 8)) & 0x00ff_00ff_00ff_00ff
+  bits = (bits | (bits << 4)) & 0x0f0f_0f0f_0f0f_0f0f
+  bits = (bits | (bits << 2)) & 0x3333_3333_3333_3333
+  (bits | (bits << 1)) & 0x5555_5555_5555_5555
+}

@@ -1,0 +1,182 @@
+// A Delaunay mesh of triangles that covers the frame exactly once.
+//
+// Triangle t has the sides 3t, 3t + 1 and 3t + 2, which run counterclockwise. An edge between two
+// triangles is a side of each, and those two sides are twins.
+
+import arrays
+import random
+import ./grid { GridPoint, is_in_circle, turn }
+
+// A side along the frame has no twin. Indexes are narrow because a warp keeps several meshes.
+data Side { from: u32, twin: u32?, is_border: Bool = false }
+
+pub type Mesh {
+  pub readonly points: List<GridPoint>,
+  sides: List<Side>,
+  // For each point, one of the sides that start there.
+  exits: List<u32>,
+}
+
+// Covers the frame from (0, 0) to `corner`. The points have to be distinct and keep their indexes.
+pub fn Mesh.new(points: [GridPoint], corner: GridPoint) -> Mesh {
+  var all = copy points
+  frame = [
+    GridPoint { x: 0, y: 0 },
+    GridPoint { x: corner.x, y: 0 },
+    corner,
+    GridPoint { x: 0, y: corner.y },
+  ]
+
+  for point in frame { all.push_unique(point) }
+  [a, b, c, d] = arrays.map(frame, point => all.find(point) else panic("it was just added"))
+
+  var mesh = Mesh { exits: List.filled(all.size, u32(0)), points: all, sides: [] }
+  (lower, upper) = (mesh.new_triangle(), mesh.new_triangle())
+  mesh.write(lower, [open_side(a), open_side(b), inner_side(c, 3 * upper + 2)])
+  mesh.write(upper, [open_side(c), open_side(d), inner_side(a, 3 * lower + 2)])
+
+  var near = lower
+  for point in insertion_order(points) {
+    if frame.has(points[point]) { continue }
+    near = mesh.locate(points[point], near)
+    mesh.insert(point, near)
+  }
+
+  mesh
+}
+
+// Points that come in order along a border would each redo much of the mesh, and points in a random
+// order would each need a long walk. So they come in random batches, each sorted by place.
+fn insertion_order(points: [GridPoint]) -> List<Int> {
+  var order = List.filled_by(points.size, i => i), rng = random.new(0), end = points.size
+  rng.shuffle(edit order)
+  while end > 0 {
+    order[end / 4..end].sort_by_int(i => points[i].z_order())
+    end /= 4
+  }
+
+  order
+}
+
+pub fn next(side: Int) -> Int {
+  if side % 3 == 2 { side - 2 } else { side + 1 }
+}
+
+pub fn previous(side: Int) -> Int {
+  if side % 3 == 0 { side + 2 } else { side - 1 }
+}
+
+pub fn Mesh.side_count(self) -> Size { @sides.size }
+pub fn Mesh.triangle_count(self) -> Size { @sides.size / 3 }
+pub fn Mesh.from(self, side: Int) -> Int { @sides[side].from }
+pub fn Mesh.to(self, side: Int) -> Int { @from(next(side)) }
+pub fn Mesh.opposite(self, side: Int) -> Int { @from(previous(side)) }
+pub fn Mesh.twin(self, side: Int) -> Int? { Int(try @sides[side].twin) }
+pub fn Mesh.is_border(self, side: Int) -> Bool { @sides[side].is_border }
+
+pub fn Mesh.corners(self, triangle: Int) -> [Int; 3] {
+  [@from(3 * triangle), @from(3 * triangle + 1), @from(3 * triangle + 2)]
+}
+
+// Returns a triangle that holds a point of the frame, by walking to it from the triangle `near`.
+pub fn Mesh.locate(self, point: GridPoint, near: Int) -> Int {
+  // A walk that always tried the sides in one order could go round in a circle.
+  var triangle = near, dice: u64 = 1
+  loop {
+    dice = dice *% 6364136223846793005 +% 1442695040888963407
+    first = 3 * triangle + Int(dice >> 33) % 3
+    side = [first, next(first), previous(first)].first_where(side => @turn_to(side, point) < 0)
+    triangle = (@twin(side else return triangle) else panic("the point is in the frame")) / 3
+  }
+}
+
+// The result is positive on the side's left, which is where its triangle is.
+fn Mesh.turn_to(self, side: Int, point: GridPoint) -> i128 {
+  turn(@points[@from(side)], @points[@to(side)], point)
+}
+
+fn Mesh.insert(edit self, point: Int, triangle: Int) {
+  first = 3 * triangle
+  for side in first..first + 3 {
+    if @turn_to(side, @points[point]) == 0 { return @insert_on_edge(point, side) }
+  }
+
+  (ab, bc, ca) = (@sides[first], @sides[first + 1], @sides[first + 2])
+  (second, third) = (3 * @new_triangle(), 3 * @new_triangle())
+  @write(triangle, [ab, inner_side(bc.from, second + 2), inner_side(point, third + 1)])
+  @write(second / 3, [bc, inner_side(ca.from, third + 2), inner_side(point, first + 1)])
+  @write(third / 3, [ca, inner_side(ab.from, first + 2), inner_side(point, second + 1)])
+  @restore_delaunay([first, second, third])
+}
+
+fn Mesh.insert_on_edge(edit self, point: Int, side: Int) {
+  twin = @twin(side)
+  (start, end) = @halve_triangle(side, point)
+  var outer: List<Int> = [previous(start), next(end)]
+  if twin is some(other) {
+    (other_start, other_end) = @halve_triangle(other, point)
+    @link(start, other_end)
+    @link(end, other_start)
+    outer.extend([previous(other_start), next(other_end)])
+  }
+
+  @restore_delaunay(outer)
+}
+
+// Cuts a triangle from a point on one side to the opposite corner. Returns the two parts of that
+// side, which have no twins yet.
+fn Mesh.halve_triangle(edit self, side: Int, point: Int) -> (Int, Int) {
+  (ab, bc, ca) = (@sides[side], @sides[next(side)], @sides[previous(side)])
+  (kept, added) = (side / 3, @new_triangle())
+  @write(kept, [Side { ..ab, twin: none }, inner_side(point, 3 * added + 2), ca])
+  @write(added, [
+    Side { ..ab, from: u32(point), twin: none },
+    bc,
+    inner_side(ca.from, 3 * kept + 1),
+  ])
+  (3 * kept, 3 * added)
+}
+
+// Flips edges, starting with these, until the triangles are as plump as the borders allow.
+pub fn Mesh.restore_delaunay(edit self, take pending: List<Int>) {
+  while pending.pop() is some(side) {
+    twin = @twin(side) else continue
+    (a, b, c) = (@points[@from(side)], @points[@to(side)], @points[@opposite(side)])
+    if @is_border(side) or not is_in_circle(a, b, c, @points[@opposite(twin)]) { continue }
+
+    @flip(side, twin)
+    for triangle in [side / 3, twin / 3] { pending.extend([3 * triangle, 3 * triangle + 2]) }
+  }
+}
+
+// Swaps an edge for the other diagonal of its two triangles, which becomes each one's middle side.
+fn Mesh.flip(edit self, side: Int, twin: Int) {
+  (bc, ca) = (@sides[next(side)], @sides[previous(side)])
+  (ad, db) = (@sides[next(twin)], @sides[previous(twin)])
+  (left, right) = (side / 3, twin / 3)
+  @write(left, [ad, inner_side(db.from, 3 * right + 1), ca])
+  @write(right, [bc, inner_side(ca.from, 3 * left + 1), db])
+}
+
+fn open_side(from: Int) -> Side { Side { from: u32(from), twin: none } }
+fn inner_side(from: Int, twin: Int) -> Side { Side { from: u32(from), twin: u32(twin) } }
+
+// Makes room for a triangle, which the caller then writes.
+fn Mesh.new_triangle(edit self) -> Int {
+  @sides.grow_by(3, open_side(0))
+  @triangle_count() - 1
+}
+
+fn Mesh.write(edit self, triangle: Int, sides: [Side; 3]) {
+  for offset, side in sides {
+    at = 3 * triangle + offset
+    @sides[at] = side
+    @exits[side.from] = u32(at)
+    if side.twin is some(twin) { @sides[twin].twin = u32(at) }
+  }
+}
+
+fn Mesh.link(edit self, side: Int, twin: Int) {
+  @sides[side].twin = u32(twin)
+  @sides[twin].twin = u32(side)
+}

@@ -1,0 +1,59 @@
+// So few places make for many points in a line, on a circle or on the frame.
+type Place = Int where 0 <= it <= 8
+
+const far_corner = GridPoint { x: 8, y: 8 }
+
+fn distinct(places: [(Place, Place)]) -> List<GridPoint> {
+  Set.of(places.map(((x, y)) => GridPoint { x, y })).keys()
+}
+
+// Expects counterclockwise triangles that use every point, fit together and fill the frame.
+pub fn expect_tiling(mesh: Mesh, corner: GridPoint) {
+  var twice_area: i128 = 0, used = Set<Int>()
+  for side in 0..mesh.side_count() {
+    used.add(mesh.from(side))
+    area = mesh.turn_to(side, mesh.points[mesh.opposite(side)])
+    expect area > 0
+    if side % 3 == 0 { twice_area += area }
+
+    if mesh.twin(side) is some(twin) {
+      expect mesh.twin(twin) == side and mesh.from(twin) == mesh.to(side)
+      expect mesh.is_border(twin) == mesh.is_border(side)
+    } else {
+      (a, b) = (mesh.points[mesh.from(side)], mesh.points[mesh.to(side)])
+      expect (a.x == b.x and a.x % corner.x == 0) or (a.y == b.y and a.y % corner.y == 0)
+    }
+  }
+
+  expect twice_area == i128(2) * corner.x * corner.y
+  expect used.size == mesh.points.size
+}
+
+test "any points give a Delaunay tiling of the frame" (places: List<(Place, Place)>) {
+  points = distinct(places)
+  mesh = Mesh(points, far_corner)
+  expect mesh.points[..points.size] == points
+  expect_tiling(mesh, far_corner)
+
+  for triangle in 0..mesh.triangle_count() {
+    [a, b, c] = arrays.map(mesh.corners(triangle), corner => mesh.points[corner])
+    expect not mesh.points.any(point => is_in_circle(a, b, c, point))
+  }
+}
+
+test "a walk finds the triangle that holds a point" (
+  places: List<(Place, Place)>,
+  x: Place,
+  y: Place,
+) {
+  mesh = Mesh(distinct(places), far_corner)
+  point = GridPoint { x, y }
+  first = 3 * mesh.locate(point, 0)
+  for side in first..first + 3 { expect mesh.turn_to(side, point) >= 0 }
+}
+
+test "points that are a cell from being in line give a tiling" {
+  points =
+    List.filled_by(300, i => GridPoint { x: i * 3_000_000_019, y: i * 1_000_000_007 + i % 2 })
+  expect_tiling(Mesh(points, grid.farthest), grid.farthest)
+}
