@@ -118,6 +118,12 @@ pub fn Ring.corner_after(self, index: Int) -> Int {
   @corners[if index + 1 == @corners.size { 0 } else { index + 1 }]
 }
 
+// Returns each edge's ends. A ring that has shrunk to one point has no edges.
+pub fn Ring.edges(self) -> List<(Int, Int)> {
+  if @corners.size < 2 { return [] }
+  List.filled_by(@corners.size, index => (@corners[index], @corner_after(index)))
+}
+
 pub fn Ring.twice_signed_area(self, points: [GridPoint]) -> i128 {
   var total: i128 = 0
   for i in 2..@corners.size {

@@ -89,3 +89,17 @@ fn spread_bits(number: Int) -> Int {
   bits = (bits | (bits << 2)) & 0x3333_3333_3333_3333
   (bits | (bits << 1)) & 0x5555_5555_5555_5555
 }
+
+// Returns the grid point nearest to a blend of points. No weight is negative, and not all are zero.
+pub fn weighted_mean(points: [GridPoint], weights: [i128]) -> GridPoint {
+  require points.size == weights.size
+
+  var x: i128 = 0, y: i128 = 0, total: i128 = 0
+  for i, weight in weights {
+    x += weight * points[i].x
+    y += weight * points[i].y
+    total += weight
+  }
+
+  GridPoint { x: Int((x + total / 2) / total), y: Int((y + total / 2) / total) }
+}

@@ -180,3 +180,77 @@ fn Mesh.link(edit self, side: Int, twin: Int) {
   @sides[side].twin = u32(twin)
   @sides[twin].twin = u32(side)
 }
+
+// Two borders that cross, each as the indexes of its ends.
+pub data Crossing { added: (Int, Int), existing: (Int, Int) }
+
+// Makes an edge between two points, which no flip will remove. No other point may lie along it.
+pub fn Mesh.add_border(edit self, from: Int, to: Int) fails Crossing {
+  // Flips move sides about, so the edges that are in the way are known by their ends.
+  var in_the_way = @edges_across(from, to)
+  while in_the_way.pop_front() is some((a, b)) {
+    side = @side_along(a, b)
+    twin = @twin(side) else panic("an edge that's crossed isn't on the frame")
+    (c, d) = (@opposite(side), @opposite(twin))
+    if @separates(c, d, a, b) {
+      @flip(side, twin)
+      if @separates(from, to, c, d) { in_the_way.push_back((c, d)) }
+    } else {
+      // These two triangles would fold if they were flipped now, but some other pair won't.
+      in_the_way.push_back((a, b))
+    }
+  }
+
+  side = @side_along(from, to)
+  @sides[side].is_border = true
+  if @twin(side) is some(twin) { @sides[twin].is_border = true }
+}
+
+// Says whether c and d are on opposite sides of the line through a and b.
+fn Mesh.separates(self, a: Int, b: Int, c: Int, d: Int) -> Bool {
+  turn(@points[a], @points[b], @points[c]).sign() * turn(@points[a], @points[b], @points[d]).sign()
+    < 0
+}
+
+// Returns the edges that the segment between two points passes through.
+fn Mesh.edges_across(self, from: Int, to: Int) -> Deque<(Int, Int)> fails Crossing {
+  var edges = Deque<(Int, Int)>()
+  goal = @points[to]
+  exit = @find_exit(from, side => @turn_to(side, goal) > 0 and @turn_to(previous(side), goal) > 0)
+  var side = next(exit else return edges)
+  loop {
+    edge = (@from(side), @to(side))
+    if @is_border(side) { fail Crossing { added: (from, to), existing: edge } }
+    edges.push_back(edge)
+
+    twin = @twin(side) else panic("the segment is in the frame")
+    ahead = @opposite(twin)
+    if ahead == to { return edges }
+    side = if turn(@points[from], goal, @points[ahead]) > 0 { next(twin) } else { previous(twin) }
+  }
+}
+
+// Returns a side that joins two points, in either direction.
+fn Mesh.side_along(self, a: Int, b: Int) -> Int {
+  @find_exit(a, side => @to(side) == b)
+    else @find_exit(b, side => @to(side) == a)
+    else panic("the points are joined by an edge")
+}
+
+// Searches the sides that start at a point.
+fn Mesh.find_exit(self, point: Int, matches: fn(Int) -> Bool) -> Int? {
+  first = Int(@exits[point])
+  var side = first
+  loop {
+    if matches(side) { return side }
+    side = @twin(previous(side)) else break
+    if side == first { return none }
+  }
+
+  // The frame is in the way, so the rest are found by going the other way round.
+  side = first
+  loop {
+    side = next(try @twin(side))
+    if matches(side) { return side }
+  }
+}

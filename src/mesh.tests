@@ -57,3 +57,27 @@ test "points that are a cell from being in line give a tiling" {
     List.filled_by(300, i => GridPoint { x: i * 3_000_000_019, y: i * 1_000_000_007 + i % 2 })
   expect_tiling(Mesh(points, grid.farthest), grid.farthest)
 }
+
+test "a border is added unless it crosses another" (
+  places: List<(Place, Place)>,
+  ends: List<(u8, u8)>,
+) {
+  points = distinct(places + [(1, 2), (7, 5)])
+  var mesh = Mesh(points, far_corner), added = List<(Int, Int)>()
+  for (i, j) in ends {
+    (from, to) = (Int(i) % points.size, Int(j) % points.size)
+    (a, b) = (points[from], points[to])
+    if from == to or points.any(p => turn(a, b, p) == 0 and grid.is_obtuse(a, p, b)) { continue }
+
+    if added.any(((c, d)) => mesh.separates(from, to, c, d) and mesh.separates(c, d, from, to)) {
+      expect mesh.add_border(from, to) fails Crossing { .. }
+    } else {
+      mesh.add_border(from, to)
+      added.push((from, to))
+    }
+  }
+
+  mesh.restore_delaunay(List.filled_by(mesh.side_count(), side => side))
+  expect_tiling(mesh, far_corner)
+  for (from, to) in added { expect mesh.is_border(mesh.side_along(from, to)) }
+}

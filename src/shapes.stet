@@ -19,6 +19,8 @@ pub type Problem =
   | all_values_zero
   | outside_frame(Text, Point)
   | no_area(Text)
+  | tangled(Text, Point)
+  | overlap(Text, Text, Point)
 
 pub Problem is Shown {
   fn text(self) -> Text {
@@ -29,6 +31,8 @@ pub Problem is Shown {
       :all_values_zero => "every value is zero, so there's nothing to share the area by"
       :outside_frame(name, at) => "{name} has a point outside the frame, at {at.x}, {at.y}"
       :no_area(name) => "{name} has no area to resize"
+      :tangled(name, at) => "{name} crosses itself or has a misplaced ring, near {at.x}, {at.y}"
+      :overlap(one, other, at) => "{one} and {other} overlap, near {at.x}, {at.y}"
     }
   }
 }
