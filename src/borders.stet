@@ -146,6 +146,21 @@ pub fn Borders.areas(self, points: [GridPoint]) -> List<F64> {
   doubled.map(area => F64(area) / 2.0)
 }
 
+// Forgets the points that no ring uses, such as those that a mesh added between the borders.
+pub fn Borders.drop_unused_points(edit self) {
+  var kept = List<GridPoint>(), new_index = List<Int?>.filled(@points.size, none)
+  for edit ring in @rings {
+    for edit corner in ring.corners {
+      index = new_index[corner] else kept.size
+      if index == kept.size { kept.push(@points[corner]) }
+      new_index[corner] = index
+      corner = index
+    }
+  }
+
+  @points = kept
+}
+
 // Returns each region's polygons, in the caller's coordinates.
 pub fn Borders.polygons(self, grid: Grid) -> List<List<Polygon>> {
   var regions = List<List<Polygon>>.filled(@region_count, [])

@@ -109,6 +109,25 @@ fn Mesh.insert(edit self, point: Int, triangle: Int) {
   @restore_delaunay([first, second, third])
 }
 
+// Adds a point halfway along a side, and returns its index. The true middle may be between grid
+// points, so this returns none if the nearest one would fold a very thin triangle.
+pub fn Mesh.split(edit self, side: Int) -> Int? {
+  (a, b) = (@points[@from(side)], @points[@to(side)])
+  middle = GridPoint { x: (a.x + b.x) / 2, y: (a.y + b.y) / 2 }
+  if not @can_halve(side, middle) { return none }
+  if @twin(side) is some(twin) and not @can_halve(twin, middle) { return none }
+
+  point = @points.size
+  @points.push(middle)
+  @exits.push(0)
+  @insert_on_edge(point, side)
+  point
+}
+
+fn Mesh.can_halve(self, side: Int, point: GridPoint) -> Bool {
+  @turn_to(next(side), point) > 0 and @turn_to(previous(side), point) > 0
+}
+
 fn Mesh.insert_on_edge(edit self, point: Int, side: Int) {
   twin = @twin(side)
   (start, end) = @halve_triangle(side, point)

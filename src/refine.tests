@@ -1,0 +1,39 @@
+import ./borders { join }
+import ./grid { Grid }
+import ./layout { triangulate }
+import ./mesh { expect_tiling }
+import ./shapes { Point, Region }
+import ./sketch { page, region }
+
+// Refines a map until no border's edge is longer than 1, and returns the regions' outlines.
+fn refined(regions: [Region]) -> (Mesh, List<List<Point>>) {
+  grid = Grid(page)
+  var borders = join(regions, page, grid, 1000.0)
+  var mesh = triangulate(borders, grid.corner)
+  refine(edit mesh, edit borders, 1.0 / grid.cell)
+  expect_tiling(mesh, grid.corner)
+
+  borders.drop_unused_points()
+  expect borders.points.size == Set.of(borders.rings.flat_map(ring => ring.corners)).size
+  (mesh, borders.polygons(grid).map(polygons => polygons[0].outline))
+}
+
+test "both sides of a long border get the same new points" {
+  (_, outlines) = refined([region("a", "1,1 5,1 5,9 1,9"), region("b", "5,1 9,1 9,9 5,9")])
+  for outline in outlines {
+    expect outline.size == 24
+    heights = outline.filter(point => point.x == 5.0).map(point => point.y).sorted()
+    expect heights == [1.0, 2.0, 3.0, 4.0, 5.0, 6.0, 7.0, 8.0, 9.0]
+  }
+}
+
+test "a tiny region gets points of its own, at little cost to the rest of the mesh" {
+  (mesh, outlines) = refined([region("a", "5,5 5.0001,5 5.0001,5.0001 5,5.0001")])
+  expect outlines[0].size == 16
+  expect mesh.points.size < 1000
+}
+
+test "a hairline gap doesn't fill the mesh with points" {
+  (mesh, _) = refined([region("a", "1,1 9,1 9,8"), region("b", "1,1.0000001 9,8.0000001 1,8")])
+  expect mesh.points.size < 1000
+}
