@@ -1,0 +1,194 @@
+// Works out how far a net of springs gives way under forces.
+//
+// That's a sparse linear system for x and another for y. They differ only in which points are held,
+// so both are factored at once, as L D Lᵀ, and each set of forces then takes two quick passes.
+
+import vectors { Vec2, vec2 }
+import ./grid { GridPoint }
+
+pub type Vector = Vec2<F64>
+
+// One spring's stiffness may be negative, so long as the net as a whole resists every movement.
+pub data Spring { a: Int, b: Int, stiffness: F64 }
+
+// All but `order` are indexed by a point's position in `order`.
+pub type Net {
+  order: List<Int>,
+  freedoms: List<Vector>,
+  pivots: List<Vector>,
+  // Column i of L is at starts[i]..starts[i + 1] in `rows` and `values`.
+  starts: List<Int>,
+  rows: List<u32>,
+  values: List<Vector>,
+}
+
+data Link { other: Int, stiffness: F64 }
+
+// Each part of a point's freedom is 1 if it can move along that axis, and 0 if it's held.
+pub fn Net.new(points: [GridPoint], springs: [Spring], freedoms: [Vector]) -> Net {
+  var links = List<List<Link>>.filled(points.size, [])
+  for spring in springs {
+    links[spring.a].push(Link { other: spring.b, stiffness: spring.stiffness })
+    links[spring.b].push(Link { other: spring.a, stiffness: spring.stiffness })
+  }
+
+  order = dissect(points, links)
+  var rank = List.filled(order.size, 0)
+  for position, point in order { rank[point] = position }
+  ranked = order.map(point => links[point].map(link => Link { ..link, other: rank[link.other] }))
+
+  (parents, starts) = plan_columns(ranked)
+  entry_count = starts[order.size]
+  var net = Net {
+    freedoms: order.map(point => freedoms[point]),
+    order,
+    pivots: [],
+    starts,
+    rows: List.filled(entry_count, u32(0)),
+    values: List.filled(entry_count, Vector.zero()),
+  }
+
+  net.factor(ranked, parents)
+  net
+}
+
+// Orders the points so that L stays sparse: each half of the net, and then the seam between them.
+fn dissect(points: [GridPoint], links: [List<Link>]) -> List<Int> {
+  var order = List.filled_by(points.size, i => i), pending: List<(Int, Int)> = [(0, points.size)]
+  var halves = List.filled(points.size, 0), cuts = List.filled(points.size, 0), label = 0
+  while pending.pop() is some((start, end)) {
+    if end - start <= 4 { continue }
+    edit part = order[start..end]
+    sort_lengthwise(edit part, points)
+
+    // No earlier part had these two labels, so only a link between these halves adds up to `both`.
+    label += 2
+    both = 2 * label + 1
+    for position, point in part { halves[point] = label + Int(position >= part.size / 2) }
+    for point in part {
+      cuts[point] = links[point].count(link => halves[point] + halves[link.other] == both)
+    }
+
+    // Of each link that's cut, the end that has more such links goes in the seam.
+    var first = List<Int>(), second = List<Int>(), seam = List<Int>()
+    for point in part {
+      is_seam = cuts[point] > 0 and links[point].any(link => {
+        other = link.other
+        halves[point] + halves[other] == both
+          and (cuts[point], halves[point]) > (cuts[other], halves[other])
+      })
+
+      edit group = if is_seam { seam } else if halves[point] == label { first } else { second }
+      group.push(point)
+    }
+
+    pending.push((start, start + first.size))
+    pending.push((start + first.size, start + first.size + second.size))
+    part.copy_from(first + second + seam)
+  }
+
+  order
+}
+
+// Sorts some points along the axis in which they're more spread out.
+fn sort_lengthwise(edit part: [Int], points: [GridPoint]) {
+  origin = points[part[0]]
+  var sum = Vector.zero(), squares = Vector.zero()
+  for point in part {
+    offset = origin.to(points[point])
+    sum += offset
+    squares += offset.times(offset)
+  }
+
+  spread = squares.scale(F64(part.size)) - sum.times(sum)
+  part.sort_by_int(point => if spread.x > spread.y { points[point].x } else { points[point].y })
+}
+
+// Returns each column's parent, which is the first row that it has, and where each column starts.
+fn plan_columns(links: [List<Link>]) -> (List<Int>, List<Int>) {
+  count = links.size
+  var parents = List.filled(count, count), sizes = List.filled(count, 0)
+  var seen_in = List.filled(count, count)
+  for row in 0..count {
+    for link in links[row] {
+      var column = link.other
+      while column < row and seen_in[column] != row {
+        seen_in[column] = row
+        sizes[column] += 1
+        parents[column] = min(parents[column], row)
+        column = parents[column]
+      }
+    }
+  }
+
+  var starts: List<Int> = [0]
+  for column, size in sizes { starts.push(starts[column] + size) }
+  (parents, starts)
+}
+
+// Fills in L and D a row at a time.
+fn Net.factor(edit self, links: [List<Link>], parents: [Int]) {
+  count = links.size
+  var ends = copy @starts, seen_in = List.filled(count, count)
+  var work = List.filled(count, Vector.zero()), columns = List<Int>()
+  for row in 0..count {
+    // The columns are stacked so that each comes off before those that depend on it.
+    var diagonal = 0.0
+    for link in links[row] {
+      diagonal += link.stiffness
+      if link.other > row { continue }
+      work[link.other] -= @freedoms[row].times(@freedoms[link.other]).scale(link.stiffness)
+
+      var column = link.other
+      path_start = columns.size
+      while column < row and seen_in[column] != row {
+        seen_in[column] = row
+        columns.push(column)
+        column = parents[column]
+      }
+
+      columns[path_start..].reverse()
+    }
+
+    // The slight excess keeps rounding from making a pivot negative where springs are very stiff.
+    var pivot = vec2(diagonal, diagonal).scale(1.0 + 1e-14)
+    while columns.pop() is some(column) {
+      entry = replace(edit work[column], Vector.zero())
+      (start, end) = (@starts[column], ends[column])
+      subtract_column(edit work, @rows[start..end], @values[start..end], entry)
+
+      @rows[end] = u32(row)
+      @values[end] = entry.over(@pivots[column])
+      pivot -= @values[end].times(entry)
+      ends[column] += 1
+    }
+
+    @pivots.push(pivot)
+  }
+}
+
+fn subtract_column(edit work: [Vector], rows: [u32], values: [Vector], factor: Vector) {
+  require rows.size == values.size
+
+  for i, row in rows { work[row] -= values[i].times(factor) }
+}
+
+// Returns how far each point moves under these forces.
+pub fn Net.give(self, forces: [Vector]) -> List<Vector> {
+  count = @order.size
+  var work = List.filled_by(count, i => forces[@order[i]].times(@freedoms[i]))
+  for column in 0..count {
+    (start, end) = (@starts[column], @starts[column + 1])
+    subtract_column(edit work, @rows[start..end], @values[start..end], work[column])
+  }
+
+  var moves = List.filled(count, Vector.zero())
+  for column in reverse 0..count {
+    var move = work[column].over(@pivots[column])
+    for at in @starts[column]..@starts[column + 1] { move -= @values[at].times(work[@rows[at]]) }
+    work[column] = move
+    moves[@order[column]] = move
+  }
+
+  moves
+}
