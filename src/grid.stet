@@ -66,6 +66,14 @@ pub fn GridPoint.to(self, other: GridPoint) -> Vec2<F64> {
   vec2(F64(other.x - @x), F64(other.y - @y))
 }
 
+// Returns none if the move would leave the grid.
+pub fn GridPoint.moved(self, offset: Vec2<F64>) -> GridPoint? {
+  GridPoint {
+    x: try (F64(@x) + offset.x).round().to_int(0, 1 << grid_bits),
+    y: try (F64(@y) + offset.y).round().to_int(0, 1 << grid_bits),
+  }
+}
+
 pub fn GridPoint.distance(self, other: GridPoint) -> F64 { @to(other).length() }
 
 // Says whether `point` is inside the circle through a counterclockwise triangle. It's false if
