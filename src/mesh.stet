@@ -78,6 +78,12 @@ pub fn Mesh.corners(self, triangle: Int) -> [Int; 3] {
   [@from(3 * triangle), @from(3 * triangle + 1), @from(3 * triangle + 2)]
 }
 
+// Returns twice a triangle's area if the points were at `points`. It's negative if it turned over.
+pub fn Mesh.twice_area(self, triangle: Int, points: [GridPoint]) -> i128 {
+  first = 3 * triangle
+  turn(points[@from(first)], points[@from(first + 1)], points[@from(first + 2)])
+}
+
 // Returns a triangle that holds a point of the frame, by walking to it from the triangle `near`.
 pub fn Mesh.locate(self, point: GridPoint, near: Int) -> Int {
   // A walk that always tried the sides in one order could go round in a circle.
