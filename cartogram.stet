@@ -2,10 +2,95 @@
 
 pub module
 
+import ./src/borders { join }
+import ./src/grid { Grid }
+import ./src/layout { check_layout }
+import ./src/pace { Goals }
 import ./src/shapes
+import ./src/solver { solve }
+import ./src/targets { check_values, target_areas }
 
 pub type Point = shapes.Point
 pub type Frame = shapes.Frame
 pub type Polygon = shapes.Polygon
 pub type Region = shapes.Region
 pub type Problem = shapes.Problem
+pub type OnMissing = targets.OnMissing
+pub type Ending = solver.Ending
+
+pub type Share = F64 where 0.0 <= it <= 1.0
+pub type Detail = Int where it >= 1
+
+pub data Options {
+  // The work is done once every region's error is within this.
+  tolerance: Share = 0.01,
+  max_steps: Size = 200,
+  on_missing: OnMissing = :refuse,
+  // An edge gets more points if it's longer than the frame's longer side divided by this. Time and
+  // memory grow with its square.
+  detail: Detail = 64,
+  // Borders that are this close count as touching. It's a share of the frame's longer side.
+  snap: Share = 1e-9,
+}
+
+pub data ResizedRegion {
+  name: Text,
+  // These are the polygons that were given, in the same order, with more points.
+  polygons: List<Polygon>,
+  area: F64,
+  // If the region has no value, this is the area that it started with.
+  target_area: F64,
+  // At 0.02 it's 2% larger than its target. If the target is zero, it has 2% of its area left.
+  error: F64,
+}
+
+pub data Cartogram {
+  // These are in the order that they were given.
+  regions: List<ResizedRegion>,
+  // The names of the regions that had no value.
+  missing: List<Text>,
+  ending: Ending,
+  // The total error at the start, and after each step. It's the sum of every region's distance from
+  // its target area, as a share of the regions' whole area.
+  total_errors: List<F64>,
+}
+
+// Reshapes the regions so that their areas are in proportion to their values, and add up to what
+// they did before. If it can't get there, it returns the closest map that it reached.
+pub fn resize(regions: [Region], frame: Frame, options: Options = Options {}) -> Cartogram
+    fails Problem {
+  grid = Grid(frame)
+  missing = check_values(regions, options.on_missing)
+  longer_side = F64(max(grid.corner.x, grid.corner.y))
+  borders = join(regions, frame, grid, options.snap * longer_side)
+  check_layout(borders, regions, grid)
+
+  originals = borders.areas(borders.points)
+  goals = Goals {
+    targets: target_areas(regions, originals),
+    originals,
+    frame_area: F64(grid.corner.x) * F64(grid.corner.y),
+    tolerance: options.tolerance,
+  }
+
+  limits = solver.Limits {
+    corner: grid.corner,
+    longest_edge: longer_side / F64(options.detail),
+    max_steps: options.max_steps,
+  }
+
+  solution = solve(borders, goals, limits)
+
+  areas = solution.borders.areas(solution.borders.points)
+  polygons = solution.borders.polygons(grid)
+  cell_area = grid.cell * grid.cell
+  resized = List.filled_by(regions.size, i => ResizedRegion {
+    name: regions[i].name,
+    polygons: polygons[i],
+    area: areas[i] * cell_area,
+    target_area: goals.targets[i] * cell_area,
+    error: goals.error(i, areas[i]),
+  })
+
+  Cartogram { regions: resized, missing, ending: solution.ending, total_errors: solution.errors }
+}

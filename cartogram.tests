@@ -1,0 +1,52 @@
+import ./src/sketch { page, region }
+
+const coarse = Options { detail: 8 }
+
+fn pair(left: F64?, right: F64?) -> List<Region> {
+  [region("left", "3,4 5,4 5,6 3,6", left), region("right", "5,4 7,4 7,6 5,6", right)]
+}
+
+test "areas end up in proportion to the values" {
+  map = resize(pair(3.0, 1.0), page, coarse)
+  expect map.ending == :within_tolerance
+  expect map.regions.map(it => it.target_area) == [6.0, 2.0]
+  expect map.regions[0].area.is_near(6.0, 0.06) and map.regions[1].area.is_near(2.0, 0.02)
+  expect map.total_errors[0] == 0.5
+}
+
+test "a map that's already right comes back as it was" {
+  regions = pair(7.0, 7.0)
+  map = resize(regions, page)
+  expect map.regions.map(it => it.polygons) == regions.map(it => it.polygons)
+  expect map.total_errors == [0.0] and map.ending == :within_tolerance
+}
+
+test "a map with no regions has nothing to do" {
+  map = resize([], page)
+  expect map.regions.is_empty() and map.ending == :within_tolerance
+}
+
+test "a map that runs out of steps says how far each region still has to go" {
+  map = resize(pair(99.0, 1.0), page, Options { ..coarse, max_steps: 1 })
+  expect map.ending == :out_of_steps and map.total_errors.size == 2
+  expect map.regions[1].error > 1.0
+  for it in map.regions {
+    expect it.error.is_near(it.area / it.target_area - 1.0, 1e-12)
+  }
+}
+
+test "a missing value is refused, unless the region is to keep its area" {
+  regions = pair(3.0, 1.0) + [region("unknown", "3,6 7,6 7,7 3,7", none)]
+  expect resize(regions, page) fails :missing_values(["unknown"])
+
+  map = resize(regions, page, Options { ..coarse, on_missing: :keep_area })
+  expect map.missing == ["unknown"]
+  expect map.regions.map(it => it.target_area) == [6.0, 2.0, 4.0]
+  expect map.regions[2].area.is_near(4.0, 0.04)
+}
+
+test "a region whose value is zero all but vanishes" {
+  map = resize(pair(1.0, 0.0), page, coarse)
+  expect map.ending == :within_tolerance and map.missing.is_empty()
+  expect 0.0 < map.regions[1].area <= 0.04
+}
