@@ -50,3 +50,19 @@ test "a region whose value is zero all but vanishes" {
   expect map.ending == :within_tolerance and map.missing.is_empty()
   expect 0.0 < map.regions[1].area <= 0.04
 }
+
+test "hairline gaps and specks of detail don't hold the map back" {
+  regions = [
+    region("a", "2,2 5,2 5,5 4.9999999,5.0000001 2,5", 1.0),
+    region("b", "5.0000001,2.37 6,2.37 6,5 5.0000001,5", 9.0),
+    region("c", "2,5.0000002 8,5.0000002 8,8 2,8", 2.0),
+  ]
+
+  expect resize(regions, page, Options { ..coarse, max_steps: 30 }).ending == :within_tolerance
+}
+
+test "a speck can grow a millionfold, and a strip can shrink as much" {
+  speck = "4,4 4.003,4 4.003,4.003 4,4.003"
+  enclave: List<Region> = [region("land", "2,2 8,2 8,8 2,8 / {speck}"), region("speck", speck)]
+  expect resize(each(enclave, pair(1.0, 1e-6)), page, coarse).ending == :within_tolerance
+}

@@ -74,6 +74,8 @@ pub fn Mesh.opposite(self, side: Int) -> Int { @from(previous(side)) }
 pub fn Mesh.twin(self, side: Int) -> Int? { Int(try @sides[side].twin) }
 pub fn Mesh.is_border(self, side: Int) -> Bool { @sides[side].is_border }
 
+pub fn Mesh.length(self, side: Int) -> F64 { @points[@from(side)].distance(@points[@to(side)]) }
+
 pub fn Mesh.corners(self, triangle: Int) -> [Int; 3] {
   [@from(3 * triangle), @from(3 * triangle + 1), @from(3 * triangle + 2)]
 }
@@ -115,16 +117,16 @@ fn Mesh.insert(edit self, point: Int, triangle: Int) {
   @restore_delaunay([first, second, third])
 }
 
-// Adds a point halfway along a side, and returns its index. The true middle may be between grid
-// points, so this returns none if the nearest one would fold a very thin triangle.
-pub fn Mesh.split(edit self, side: Int) -> Int? {
+// Adds a point at some share of the way along a side, and returns its index. That place may be
+// between grid points, so this returns none if the nearest one would fold a very thin triangle.
+pub fn Mesh.split(edit self, side: Int, share: F64) -> Int? {
   (a, b) = (@points[@from(side)], @points[@to(side)])
-  middle = GridPoint { x: (a.x + b.x) / 2, y: (a.y + b.y) / 2 }
-  if not @can_halve(side, middle) { return none }
-  if @twin(side) is some(twin) and not @can_halve(twin, middle) { return none }
+  place = try a.moved(a.to(b).scale(share))
+  if not @can_halve(side, place) { return none }
+  if @twin(side) is some(twin) and not @can_halve(twin, place) { return none }
 
   point = @points.size
-  @points.push(middle)
+  @points.push(place)
   @exits.push(0)
   @insert_on_edge(point, side)
   point

@@ -19,14 +19,20 @@ const leak = 0.01
 const good_enough = 0.05
 const max_adjustments = 20
 
+// A triangle is stiffened if an edge that touches it is this many times its size, or if it's fewer
+// than this many cells high.
+const safe_contrast = 16.0
+const safe_height = 1e5
+
 // Returns the mesh as a sheet that resists stretching evenly, and slides along the frame.
 pub fn rubber_sheet(mesh: Mesh, corner: GridPoint) -> Net {
+  thicknesses = sheet_thicknesses(mesh)
   var springs = List<Spring>()
   for side in 0..mesh.side_count() {
-    var stiffness = side_stiffness(mesh, side)
+    var stiffness = thicknesses[side / 3] * side_stiffness(mesh, side)
     if mesh.twin(side) is some(twin) {
       if twin < side { continue }
-      stiffness += side_stiffness(mesh, twin)
+      stiffness += thicknesses[twin / 3] * side_stiffness(mesh, twin)
     }
 
     springs.push(Spring { a: mesh.from(side), b: mesh.to(side), stiffness })
@@ -34,6 +40,25 @@ pub fn rubber_sheet(mesh: Mesh, corner: GridPoint) -> Net {
 
   freedoms = mesh.points.map(point => vec2(freedom(point.x, corner.x), freedom(point.y, corner.y)))
   Net(mesh.points, springs, freedoms)
+}
+
+// Returns how much stiffer than the plain sheet each triangle is. That protects two kinds from
+// being crushed: one that's tiny beside its neighbors, and so bears forces that are large for its
+// size, and one that's getting too thin for the grid.
+fn sheet_thicknesses(mesh: Mesh) -> List<F64> {
+  lengths = List.filled_by(mesh.side_count(), side => mesh.length(side))
+  var longest_at = List.filled(mesh.points.size, 0.0)
+  for side, length in lengths {
+    for end in [mesh.from(side), mesh.to(side)] { longest_at[end] = max(longest_at[end], length) }
+  }
+
+  List.filled_by(mesh.triangle_count(), triangle => {
+    [a, b, c] = mesh.corners(triangle)
+    base = max(lengths[3 * triangle], max(lengths[3 * triangle + 1], lengths[3 * triangle + 2]))
+    height = F64(mesh.twice_area(triangle, mesh.points)) / base
+    load = max(longest_at[a], max(longest_at[b], longest_at[c]))
+    max(1.0, load / (safe_contrast * base)) * max(1.0, safe_height / height)
+  })
 }
 
 fn freedom(at: Int, end: Int) -> F64 {

@@ -1,14 +1,17 @@
 // Adds points along long edges, so that borders can bend and the ground between them can stretch.
 
 import ./borders { Borders, Ring }
-import ./grid { GridPoint, is_obtuse }
-import ./mesh { Mesh }
+import ./grid { GridPoint, is_obtuse, turn }
+import ./mesh { Mesh, next, previous }
 
-// However small a ring is, it gets about this many edges across its width.
-const edges_across_ring = 4.0
+// However small a ring is, edges at its corners should be about this share of its width.
+const ring_spacing = 0.125
 
-// Away from a small ring, edges get longer by this share of the distance from it.
-const grading = 0.6
+// Away from a small ring, edges get longer by this much for each unit of distance from it.
+const grading = 1.0
+
+// A corner counts as close to a border if its angle is over 166 degrees, whose cotangent is -4.
+const max_flatness = 4.0
 
 // Rounding to the grid would distort edges of fewer cells than this.
 const finest_spacing = 65536.0
@@ -19,12 +22,12 @@ pub fn refine(edit mesh: Mesh, edit borders: Borders, longest: F64) {
   var spacings = List.filled(mesh.points.size, longest)
   for ring in borders.rings {
     if ring.twice_signed_area(borders.points) == 0 { continue }
-    spacing = max(span(ring, borders.points) / edges_across_ring, finest_spacing)
+    spacing = max(span(ring, borders.points) * ring_spacing, finest_spacing)
     for corner in ring.corners { spacings[corner] = min(spacings[corner], spacing) }
   }
 
   var middles = Map<(Int, Int), Int>()
-  while split_long_edges(edit mesh, edit spacings, edit middles) {}
+  while split_long_edges(edit mesh, edit spacings, edit middles, longest) {}
 
   borders.points = mesh.points
   for edit ring in borders.rings { ring.subdivide((low, high) => middles.get((low, high))) }
@@ -36,19 +39,20 @@ fn split_long_edges(
   edit mesh: Mesh,
   edit spacings: List<F64>,
   edit middles: Map<(Int, Int), Int>,
+  longest: F64,
 ) -> Bool {
   points_before = mesh.points.size
   for side in 0..mesh.side_count() {
     (from, to) = (mesh.from(side), mesh.to(side))
-    length = mesh.points[from].distance(mesh.points[to])
+    length = mesh.length(side)
     spacings[to] = min(spacings[to], spacings[from] + grading * length)
 
-    (least, most) = (min(spacings[from], spacings[to]), max(spacings[from], spacings[to]))
-    spacing = min(least + grading * length / 2.0, most)
-    if length <= spacing or would_crowd(mesh, side) { continue }
+    spacing = min(min(spacings[from], spacings[to]) + grading * length / 2.0, longest)
+    is_long = length > spacing and not would_crowd(mesh, side)
+    share = foot_of_close_corner(mesh, side) else if is_long { 0.5 } else { continue }
 
     is_border = mesh.is_border(side)
-    middle = mesh.split(side) else continue
+    middle = mesh.split(side, share) else continue
     spacings.push(spacing)
     if is_border { middles[(min(from, to), max(from, to))] = middle }
   }
@@ -56,14 +60,30 @@ fn split_long_edges(
   mesh.points.size > points_before
 }
 
-// An edge that faces a wide angle has its middle close to that corner. Unless it's a border or the
-// frame, it's better left, since it gets flipped away as a longer edge beside it is split.
+// Says whether an edge's middle could be close to a corner or to a border. Unless it's a border
+// itself, such an edge is better left, since it gets flipped away as one beside it is split.
 fn would_crowd(mesh: Mesh, side: Int) -> Bool {
   twin = mesh.twin(side) else return false
   if mesh.is_border(side) { return false }
 
   (a, b) = (mesh.points[mesh.from(side)], mesh.points[mesh.to(side)])
   [side, twin].any(it => is_obtuse(a, mesh.points[mesh.opposite(it)], b))
+    or [next(side), previous(side), next(twin), previous(twin)].any(it => {
+      is_fixed(mesh, it) and mesh.length(it) > 0.95 * a.distance(b)
+    })
+}
+
+fn is_fixed(mesh: Mesh, side: Int) -> Bool { mesh.is_border(side) or mesh.twin(side) is none }
+
+// Two borders that run close together can only bend where both have a point. So if a border passes
+// close by its triangle's corner, this returns how far along it that corner is.
+fn foot_of_close_corner(mesh: Mesh, side: Int) -> F64? {
+  if not is_fixed(mesh, side) { return none }
+
+  (a, b) = (mesh.points[mesh.from(side)], mesh.points[mesh.to(side)])
+  corner = mesh.points[mesh.opposite(side)]
+  if -corner.to(a).dot(corner.to(b)) <= max_flatness * F64(turn(a, b, corner)) { return none }
+  a.to(corner).dot(a.to(b)) / a.to(b).length_squared()
 }
 
 // Returns the diagonal of the box around a ring.

@@ -37,3 +37,16 @@ test "a hairline gap doesn't fill the mesh with points" {
   (mesh, _) = refined([region("a", "1,1 9,1 9,8"), region("b", "1,1.0000001 9,8.0000001 1,8")])
   expect mesh.points.size < 1000
 }
+
+test "tiny regions that are far apart don't make the mesh fine between them" {
+  (mesh, _) = refined([region("a", "2,2 2.0001,2 2,2.0001"), region("b", "8,8 8.0001,8 8,8.0001")])
+  expect mesh.points.size < 1000
+}
+
+test "borders that run close together get points that face each other" {
+  (_, outlines) =
+    refined([region("a", "1,1 5,1 5,9"), region("b", "5.000001,2.3 9,5 5.000001,7.1")])
+  for point in outlines[1].filter(it => it.x < 5.00001) {
+    expect outlines[0].any(it => it.x == 5.0 and it.y.is_near(point.y, 0.00001))
+  }
+}
