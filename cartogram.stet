@@ -9,6 +9,7 @@ import ./src/pace { Goals }
 import ./src/shapes
 import ./src/solver { solve }
 import ./src/targets { check_values, target_areas }
+import ./src/warp
 
 pub type Point = shapes.Point
 pub type Frame = shapes.Frame
@@ -17,6 +18,7 @@ pub type Region = shapes.Region
 pub type Problem = shapes.Problem
 pub type OnMissing = targets.OnMissing
 pub type Ending = solver.Ending
+pub type Warp = warp.Warp
 
 pub type Share = F64 where 0.0 <= it <= 1.0
 pub type Detail = Int where it >= 1
@@ -53,6 +55,8 @@ pub data Cartogram {
   // The total error at the start, and after each step. It's the sum of every region's distance from
   // its target area, as a share of the regions' whole area.
   total_errors: List<F64>,
+  // `warp.carry(point)` moves any other point, such as a city, along with the map.
+  warp: Warp,
 }
 
 // Reshapes the regions so that their areas are in proportion to their values, and add up to what
@@ -79,10 +83,10 @@ pub fn resize(regions: [Region], frame: Frame, options: Options = Options {}) ->
     max_steps: options.max_steps,
   }
 
-  solution = solve(borders, goals, limits)
+  (progress, ending) = solve(borders, goals, limits)
 
-  areas = solution.borders.areas(solution.borders.points)
-  polygons = solution.borders.polygons(grid)
+  areas = progress.borders.areas(progress.borders.points)
+  polygons = progress.borders.polygons(grid)
   cell_area = grid.cell * grid.cell
   resized = List.filled_by(regions.size, i => ResizedRegion {
     name: regions[i].name,
@@ -92,5 +96,11 @@ pub fn resize(regions: [Region], frame: Frame, options: Options = Options {}) ->
     error: goals.error(i, areas[i]),
   })
 
-  Cartogram { regions: resized, missing, ending: solution.ending, total_errors: solution.errors }
+  Cartogram {
+    regions: resized,
+    missing,
+    ending,
+    total_errors: progress.errors,
+    warp: warp.through(frame, grid, progress.stages),
+  }
 }

@@ -1,4 +1,4 @@
-import ./src/sketch { page, region }
+import ./src/sketch { page, region, ring }
 
 const coarse = Options { detail: 8 }
 
@@ -65,4 +65,36 @@ test "a speck can grow a millionfold, and a strip can shrink as much" {
   speck = "4,4 4.003,4 4.003,4.003 4,4.003"
   enclave: List<Region> = [region("land", "2,2 8,2 8,8 2,8 / {speck}"), region("speck", speck)]
   expect resize(each(enclave, pair(1.0, 1e-6)), page, coarse).ending == :within_tolerance
+}
+
+test "a region's corners are carried to exactly where the region has them" {
+  regions = pair(9.0, 1.0)
+  map = resize(regions, page, coarse)
+  for i, given in regions {
+    for corner in given.polygons[0].outline {
+      expect map.warp.carry(corner) is some(moved) and map.regions[i].polygons[0].outline.has(moved)
+    }
+  }
+}
+
+test "the frame's corners stay put, and its sides slide along themselves" {
+  map = resize(pair(9.0, 1.0), page, coarse)
+  for corner in ring("0,0 10,0 10,10 0,10") { expect map.warp.carry(corner) == corner }
+  expect map.warp.carry(Point { x: 5.0, y: 10.0 }) is some(moved)
+    and moved.y == 10.0
+    and moved.x > 5.0
+}
+
+test "a point outside the frame can't be carried" {
+  map = resize(pair(9.0, 1.0), page, coarse)
+  for x in [-0.1, 10.1, F64.nan()] { expect map.warp.carry(Point { x, y: 5.0 }) is none }
+}
+
+test "strips that fill the frame are stretched evenly" {
+  strips = [region("a", "0,0 5,0 5,10 0,10", 4.0), region("b", "5,0 10,0 10,10 5,10", 1.0)]
+  map = resize(strips, page, Options { ..coarse, tolerance: 1e-6 })
+  for (from, to) in [(2.5, 4.0), (5.0, 8.0), (7.5, 9.0)] {
+    moved = map.warp.carry(Point { x: from, y: 3.0 }) else panic("it's in the frame")
+    expect moved.x.is_near(to, 1e-4) and moved.y.is_near(3.0, 1e-4)
+  }
 }

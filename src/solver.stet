@@ -12,6 +12,7 @@ import ./pressure { push, rubber_sheet }
 import ./refine { refine }
 import ./step { Rules, take_step }
 import ./targets { total_error }
+import ./warp { Stage }
 
 // A round ends once some triangle's area has changed by this factor.
 const max_strain = 2
@@ -20,28 +21,24 @@ const max_strain = 2
 pub type Ending = within_tolerance | out_of_steps | stalled
 
 pub data Limits { corner: GridPoint, longest_edge: F64, max_steps: Size }
-pub data Solution { borders: Borders, errors: List<F64>, ending: Ending }
 
-pub fn solve(take borders: Borders, goals: Goals, limits: Limits) -> Solution {
-  var errors: List<F64> = [total_error(borders.areas(borders.points), goals.targets)]
-  var current = borders
-  loop {
-    if goals.are_met(current.areas(current.points)) {
-      return Solution { borders: current, errors, ending: :within_tolerance }
-    }
+// `errors` has the total error at the start, and after each step.
+pub data Progress { borders: Borders, errors: List<F64>, stages: List<Stage> }
 
-    if errors.size > limits.max_steps {
-      return Solution { borders: current, errors, ending: :out_of_steps }
-    }
-
-    current = run_round(current, goals, limits, edit errors)
-      else return Solution { borders: current, errors, ending: :stalled }
+pub fn solve(take borders: Borders, goals: Goals, limits: Limits) -> (Progress, Ending) {
+  error = total_error(borders.areas(borders.points), goals.targets)
+  var progress = Progress { borders, errors: [error], stages: [] }
+  while not goals.are_met(progress.borders.areas(progress.borders.points)) {
+    if progress.errors.size > limits.max_steps { return (progress, :out_of_steps) }
+    if not progress.run_round(goals, limits) { return (progress, :stalled) }
   }
+
+  (progress, :within_tolerance)
 }
 
-// Returns where the borders got to, or none if they couldn't take a step.
-fn run_round(start: Borders, goals: Goals, limits: Limits, edit errors: List<F64>) -> Borders? {
-  var borders = copy start
+// Returns false, and changes nothing, if it couldn't take a step.
+fn Progress.run_round(edit self, goals: Goals, limits: Limits) -> Bool {
+  var borders = copy @borders
   borders.drop_unused_points()
   var mesh = triangulate(borders, limits.corner) catch _ { panic("no step makes borders cross") }
   refine(edit mesh, edit borders, limits.longest_edge)
@@ -49,20 +46,21 @@ fn run_round(start: Borders, goals: Goals, limits: Limits, edit errors: List<F64
   sheet = rubber_sheet(mesh, limits.corner)
   rules = Rules { mesh, corner: limits.corner, borders, targets: goals.targets }
   var points = copy mesh.points
-  errors_before = errors.size
-  while errors.size <= limits.max_steps {
-    areas = borders.areas(points)
-    if goals.are_met(areas) { break }
-
-    moves = push(sheet, borders, points, goals.wanted_growth(areas))
-    step = take_step(rules, points, moves, errors[errors.size - 1]) else break
+  errors_before = @errors.size
+  loop {
+    moves = push(sheet, borders, points, goals.wanted_growth(borders.areas(points)))
+    step = take_step(rules, points, moves, @errors[@errors.size - 1]) else break
     points = step.points
-    errors.push(step.error)
-    if step.halvings > 0 or is_strained(mesh, points) { break }
+    @errors.push(step.error)
+
+    is_finished = @errors.size > limits.max_steps or goals.are_met(borders.areas(points))
+    if is_finished or step.halvings > 0 or is_strained(mesh, points) { break }
   }
 
-  if errors.size == errors_before { return none }
-  Borders { ..borders, points }
+  if @errors.size == errors_before { return false }
+  @borders = Borders { ..borders, points }
+  @stages.push(Stage(mesh, points))
+  true
 }
 
 fn is_strained(mesh: Mesh, points: [GridPoint]) -> Bool {
