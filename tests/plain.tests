@@ -1,0 +1,105 @@
+// Slow, plain geometry to judge a map by. It shares no code with the package.
+
+import cartogram { Point, Polygon }
+
+pub data Edge { a: Point, b: Point }
+
+pub type Contact = apart | at_points | along_border
+
+// Scaling by a power of two loses nothing, so what follows is exact for coordinates under 1,000.
+fn whole(x: F64) -> i128 {
+  scaled = x.ldexp(50)
+  expect scaled == scaled.floor()
+  scaled.to_int() else panic("the coordinate is small")
+}
+
+fn side(edge: Edge, point: Point) -> i128 {
+  (x, y) = (whole(edge.a.x), whole(edge.a.y))
+  cross =
+    (whole(edge.b.x) - x) * (whole(point.y) - y) - (whole(edge.b.y) - y) * (whole(point.x) - x)
+  cross.sign()
+}
+
+pub fn Edge.has(self, point: Point) -> Bool {
+  min(@a.x, @b.x) <= point.x <= max(@a.x, @b.x)
+    and min(@a.y, @b.y) <= point.y <= max(@a.y, @b.y)
+    and side(self, point) == 0
+}
+
+// Says whether two edges meet anywhere but at an end of both, unless they're the same edge.
+pub fn Edge.cuts(self, other: Edge) -> Bool {
+  if max(@a.x, @b.x) < min(other.a.x, other.b.x) or min(@a.x, @b.x) > max(other.a.x, other.b.x) {
+    return false
+  }
+
+  [other.a, other.b].any(end => @has(end) and end != @a and end != @b)
+    or (side(self, other.a) * side(self, other.b) < 0 and side(other, @a) * side(other, @b) < 0)
+}
+
+pub fn Edge.distance(self, point: Point) -> F64 {
+  (dx, dy) = (@b.x - @a.x, @b.y - @a.y)
+  along = (((point.x - @a.x) * dx + (point.y - @a.y) * dy) / (dx * dx + dy * dy)).clamp(0.0, 1.0)
+  (@a.x + along * dx - point.x).hypot(@a.y + along * dy - point.y)
+}
+
+// Each edge's ends are in order, so one that two rings share is equal in both.
+pub fn edges(polygons: [Polygon]) -> List<Edge> {
+  var all = List<Edge>()
+  for polygon in polygons {
+    for ring in polygon.holes + [polygon.outline] {
+      for i, a in ring {
+        b = ring[(i + 1) % ring.size]
+        all.push(if (a.x, a.y) < (b.x, b.y) { Edge { a, b } } else { Edge { a: b, b: a } })
+      }
+    }
+  }
+
+  all
+}
+
+// This is for regions whose borders don't cross.
+pub fn contact(one: [Polygon], other: [Polygon]) -> Contact {
+  var found = Contact.apart
+  theirs = edges(other)
+  for e in edges(one) {
+    for f in theirs {
+      common = [e.a, e.b, f.a, f.b].filter(end => e.has(end) and f.has(end))
+      if common.any(end => end != common[0]) { return :along_border }
+      if not common.is_empty() { found = :at_points }
+    }
+  }
+
+  found
+}
+
+pub fn holds(polygons: [Polygon], point: Point) -> Bool {
+  edges(polygons).count(edge => edge.a.x <= point.x < edge.b.x and side(edge, point) < 0) % 2 == 1
+}
+
+pub fn area(polygons: [Polygon]) -> F64 {
+  var total = 0.0
+  for polygon in polygons {
+    total += ring_area(polygon.outline)
+    for hole in polygon.holes { total -= ring_area(hole) }
+  }
+
+  total
+}
+
+fn ring_area(ring: [Point]) -> F64 {
+  var twice: i128 = 0
+  for i, a in ring {
+    b = ring[(i + 1) % ring.size]
+    twice += whole(a.x) * whole(b.y) - whole(b.x) * whole(a.y)
+  }
+
+  F64(twice.abs()).ldexp(-101)
+}
+
+test "edges cut each other if they cross, or one ends along the other" {
+  edge = Edge { a: Point { x: 0.0, y: 0.0 }, b: Point { x: 2.0, y: 2.0 } }
+  start = Point { x: 0.0, y: 2.0 }
+  expect edge.cuts(Edge { a: start, b: Point { x: 2.0, y: 0.0 } })
+  expect edge.cuts(Edge { a: start, b: Point { x: 1.0, y: 1.0 } })
+  expect not edge.cuts(Edge { a: start, b: edge.b }) and not edge.cuts(edge)
+}
