@@ -41,10 +41,6 @@ pub fn join(regions: [Region], frame: Frame, grid: Grid, reach: F64) -> Borders 
     ring.is_region_on_left = (ring.twice_signed_area(borders.points) > 0) != ring.is_hole
   }
 
-  for index, area in borders.areas(borders.points) {
-    if area <= 0.0 { fail :no_area(regions[index].name) }
-  }
-
   borders
 }
 

@@ -52,7 +52,3 @@ test "a point outside the frame is refused" {
   lost.polygons[0].outline[1].x = F64.nan()
   expect joined([lost]) fails :outside_frame("b", _)
 }
-
-test "a region with no area is refused" {
-  expect joined([region("a", each("", "1,1", "1,1 2,2 3,3"))]) fails :no_area("a")
-}

@@ -1,7 +1,7 @@
 // Lays the borders into a mesh, which shows whether they make a map: one where nothing crosses, and
 // no place is in two regions.
 
-import ./borders { Borders }
+import ./borders { Borders, Ring }
 import ./grid { Grid, GridPoint, turn, weighted_mean }
 import ./mesh { Crossing, Mesh }
 import ./shapes { Problem, Region }
@@ -21,11 +21,40 @@ pub fn triangulate(borders: Borders, corner: GridPoint) -> Mesh fails Crossing {
 }
 
 pub fn check_layout(borders: Borders, regions: [Region], grid: Grid) fails Problem {
-  find_clash(borders, grid.corner) catch clash {
+  {
+    find_clash(borders, grid.corner)
+
+    // A ring could also cross itself at a corner, and have other rings hide the damage.
+    for ring in borders.rings {
+      if Set.of(ring.corners).size < ring.corners.size {
+        find_clash(alone(ring, borders), grid.corner)
+      }
+    }
+  } catch clash {
     near = grid.point(clash.near)
     first = regions[min(clash.one, clash.other)].name
     if clash.one == clash.other { fail :tangled(first, near) }
     fail :overlap(first, regions[max(clash.one, clash.other)].name, near)
+  }
+
+  for index, area in borders.areas(borders.points) {
+    if area <= 0.0 { fail :no_area(regions[index].name) }
+  }
+}
+
+// Returns a map that has just one ring, as an outline.
+fn alone(ring: Ring, borders: Borders) -> Borders {
+  var indexes = Map<Int, Int>(), corners = List<Int>()
+  for corner in ring.corners {
+    unused = indexes.size
+    corners.push(indexes.get_or_insert(corner, unused))
+  }
+
+  is_region_on_left = ring.is_region_on_left != ring.is_hole
+  Borders {
+    points: indexes.keys().map(corner => borders.points[corner]),
+    rings: [Ring { ..ring, corners, is_hole: false, is_region_on_left }],
+    region_count: borders.region_count,
   }
 }
 

@@ -40,10 +40,20 @@ test "an overlap is refused even if no borders cross" {
 test "a region that crosses itself, or has a ring in the wrong place, is refused" {
   shape = each(
     "1,1 9,5 9,1 1,2",
+    "1,1 5,5 5,1 1,5",
     "1,1 2,2 5,5 5,0 2,2 1,3",
     "{square} / 7,7 8,7 8,8",
     "{square} + 2,2 3,2 3,3",
     "{square} + {square}",
   )
   expect check([region("a", shape)]) fails :tangled("a", _)
+}
+
+test "a region with no area is refused" {
+  expect check([region("a", each("", "1,1", "1,1 2,2 3,3"))]) fails :no_area("a")
+}
+
+test "a ring may touch itself, but not cross itself at a corner" {
+  expect check([region("a", "1,1 9,1 9,9 1,9 1,1 3,5 5,3")]) succeeds
+  expect check([region("a", "1,0 3,0 2,1 / 2,2 2,1 3,0 1,0 3,2 2,4")]) fails :tangled("a", _)
 }
