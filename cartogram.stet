@@ -40,7 +40,8 @@ pub data ResizedRegion {
   // These are the polygons that were given, in the same order, with more points.
   polygons: List<Polygon>,
   area: F64,
-  // If the region has no value, this is the area that it started with.
+  original_area: F64,
+  // If the region has no value, this is its original area.
   target_area: F64,
   // At 0.02 it's 2% larger than its target. If the target is zero, it has 2% of its area left.
   error: F64,
@@ -63,13 +64,45 @@ pub data Cartogram {
 // they did before. If it can't get there, it returns the closest map that it reached.
 pub fn resize(regions: [Region], frame: Frame, options: Options = Options {}) -> Cartogram
     fails Problem {
+  // Every step lowers the total error.
+  claim if succeeds {
+    1 <= result.total_errors.size <= options.max_steps + 1
+      and every i in 1..result.total_errors.size {
+        result.total_errors[i] < result.total_errors[i - 1]
+      }
+  }
+
+  // It says that it's within the tolerance only if every region is.
+  claim if succeeds and result.ending == :within_tolerance {
+    every region in result.regions { region.error.abs() <= options.tolerance }
+  }
+
+  // No region is lost, and none that lacks a value gets through without being asked for and named.
+  claim if succeeds {
+    result.regions.size == regions.size and every i, region in regions {
+      result.regions[i].name == region.name
+        and if region.value is none {
+          options.on_missing == :keep_area and result.missing.has(region.name)
+        }
+    }
+  }
+
+  // A missing value isn't taken for zero.
+  claim if succeeds {
+    every i, region in regions {
+      if region.value is none {
+        identical(result.regions[i].target_area, result.regions[i].original_area)
+      }
+    }
+  }
+
   grid = Grid(frame)
   missing = check_values(regions, options.on_missing)
   longer_side = F64(max(grid.corner.x, grid.corner.y))
   borders = join(regions, frame, grid, options.snap * longer_side)
   check_layout(borders, regions, grid)
 
-  originals = borders.areas(borders.points)
+  originals = borders.areas()
   goals = Goals {
     targets: target_areas(regions, originals),
     originals,
@@ -85,14 +118,14 @@ pub fn resize(regions: [Region], frame: Frame, options: Options = Options {}) ->
 
   (progress, ending) = solve(borders, goals, limits)
 
-  areas = progress.borders.areas(progress.borders.points)
+  areas = progress.borders.areas()
   polygons = progress.borders.polygons(grid)
-  cell_area = grid.cell * grid.cell
   resized = List.filled_by(regions.size, i => ResizedRegion {
     name: regions[i].name,
     polygons: polygons[i],
-    area: areas[i] * cell_area,
-    target_area: goals.targets[i] * cell_area,
+    area: grid.area(areas[i]),
+    original_area: grid.area(goals.originals[i]),
+    target_area: grid.area(goals.targets[i]),
     error: goals.error(i, areas[i]),
   })
 

@@ -129,13 +129,13 @@ pub fn Ring.twice_signed_area(self, points: [GridPoint]) -> i128 {
   total
 }
 
-// Returns each region's area in cells, if the borders' points were at `points`.
-pub fn Borders.areas(self, points: [GridPoint]) -> List<F64> {
+// Returns each region's area in cells.
+pub fn Borders.areas(self) -> List<F64> {
   claim result.size == @region_count
 
   var doubled = List<i128>.filled(@region_count, 0)
   for ring in @rings {
-    area = ring.twice_signed_area(points)
+    area = ring.twice_signed_area(@points)
     doubled[ring.region] += if ring.is_region_on_left { area } else { -area }
   }
 

@@ -42,7 +42,7 @@ test "an area leaves out its holes, whichever way the rings run" {
   hole = each("2,2 3,2 3,3 2,3", "2,3 3,3 3,2 2,2")
   borders = joined([region("a", "{outline} / {hole} + 6,6 8,6 8,7")])
   cell = Grid(page).cell
-  expect borders.areas(borders.points)[0] * cell * cell == 16.0
+  expect borders.areas()[0] * cell * cell == 16.0
 }
 
 test "a point outside the frame is refused" {

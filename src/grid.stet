@@ -47,6 +47,9 @@ pub fn Grid.point(self, at: GridPoint) -> Point {
   Point { x: @origin.x + F64(at.x) * @cell, y: @origin.y + F64(at.y) * @cell }
 }
 
+// Converts an area in cells to the caller's units.
+pub fn Grid.area(self, cells: F64) -> F64 { cells * (@cell * @cell) }
+
 // Returns twice the triangle's area. It's positive if a, b and c run counterclockwise, with y up.
 pub fn turn(a: GridPoint, b: GridPoint, c: GridPoint) -> i128 {
   claim never panics

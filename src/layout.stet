@@ -37,7 +37,7 @@ pub fn check_layout(borders: Borders, regions: [Region], grid: Grid) fails Probl
     fail :overlap(first, regions[max(clash.one, clash.other)].name, near)
   }
 
-  for index, area in borders.areas(borders.points) {
+  for index, area in borders.areas() {
     if area <= 0.0 { fail :no_area(regions[index].name) }
   }
 }

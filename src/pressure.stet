@@ -77,10 +77,10 @@ fn side_stiffness(mesh: Mesh, side: Int) -> F64 {
 //
 // One region's pressure affects its neighbors too, so the pressures are found together, by
 // conjugate gradients.
-pub fn push(sheet: Net, borders: Borders, points: [GridPoint], wanted: [F64]) -> List<Vector> {
-  areas = borders.areas(points)
-  handles = border_handles(borders, points)
-  var moves = List.filled(points.size, Vector.zero())
+pub fn push(sheet: Net, borders: Borders, wanted: [F64]) -> List<Vector> {
+  areas = borders.areas()
+  handles = border_handles(borders)
+  var moves = List.filled(borders.points.size, Vector.zero())
   var unmet = copy wanted, pressures = per_area(unmet, areas)
   var energy = math.dot(unmet, pressures)
 
@@ -90,7 +90,7 @@ pub fn push(sheet: Net, borders: Borders, points: [GridPoint], wanted: [F64]) ->
   for _ in 0..max_adjustments {
     if energy <= enough_energy and math.sum_of(unmet, area => area.abs()) <= enough_area { break }
 
-    var forces = List.filled(points.size, Vector.zero())
+    var forces = List.filled(borders.points.size, Vector.zero())
     for handle in handles {
       forces[handle.point] += handle.outward.scale(pressures[handle.region])
     }
@@ -124,13 +124,13 @@ fn per_area(amounts: [F64], areas: [F64]) -> List<F64> {
 // pressure p pushes it with the force `outward.scale(p)`.
 data Handle { region: Int, point: Int, outward: Vector }
 
-fn border_handles(borders: Borders, points: [GridPoint]) -> List<Handle> {
+fn border_handles(borders: Borders) -> List<Handle> {
   var handles = List<Handle>()
   for ring in borders.rings {
     var before = ring.corners.last() else continue
     half = if ring.is_region_on_left { 0.5 } else { -0.5 }
     for index, point in ring.corners {
-      along = points[before].to(points[ring.corner_after(index)])
+      along = borders.points[before].to(borders.points[ring.corner_after(index)])
       handles.push(Handle {
         region: ring.region,
         point,

@@ -12,13 +12,12 @@ fn growth(regions: [Region], shares: [F64]) -> List<F64> {
   var mesh = triangulate(borders, grid.corner)
   refine(edit mesh, edit borders, 1.0 / grid.cell)
 
-  before = borders.areas(mesh.points)
+  before = borders.areas()
   wanted = List.filled_by(before.size, i => before[i] * shares[i])
-  moves = push(rubber_sheet(mesh, grid.corner), borders, mesh.points, wanted)
-  after = borders.areas(List.filled_by(moves.size, i => {
-    mesh.points[i].moved(moves[i]) else panic("the move is small")
-  }))
+  moves = push(rubber_sheet(mesh, grid.corner), borders, wanted)
+  for i, edit point in borders.points { point = point.moved(moves[i]) else panic("it's small") }
 
+  after = borders.areas()
   List.filled_by(before.size, i => after[i] / before[i] - 1.0)
 }
 

@@ -10,7 +10,7 @@ import ./mesh { Mesh }
 import ./pace { Goals }
 import ./pressure { push, rubber_sheet }
 import ./refine { refine }
-import ./step { Rules, take_step }
+import ./step { Rules, is_unfolded, take_step }
 import ./targets { total_error }
 import ./warp { Stage }
 
@@ -25,10 +25,22 @@ pub data Limits { corner: GridPoint, longest_edge: F64, max_steps: Size }
 // `errors` has the total error at the start, and after each step.
 pub data Progress { borders: Borders, errors: List<F64>, stages: List<Stage> }
 
+// Each error is below the one before, and the last is that of these borders.
+pub spec fn is_history(errors: [F64], borders: Borders, goals: Goals) -> Bool {
+  errors.size >= 1
+    and borders.region_count == goals.targets.size
+    and (every i in 1..errors.size { errors[i] < errors[i - 1] })
+    and identical(errors[errors.size - 1], total_error(borders.areas(), goals.targets))
+}
+
 pub fn solve(take borders: Borders, goals: Goals, limits: Limits) -> (Progress, Ending) {
-  error = total_error(borders.areas(borders.points), goals.targets)
+  claim is_history(result.0.errors, result.0.borders, goals)
+  claim result.0.errors.size <= limits.max_steps + 1
+  claim (result.1 == :within_tolerance) == goals.are_met(result.0.borders.areas())
+
+  error = total_error(borders.areas(), goals.targets)
   var progress = Progress { borders, errors: [error], stages: [] }
-  while not goals.are_met(progress.borders.areas(progress.borders.points)) {
+  while not goals.are_met(progress.borders.areas()) {
     if progress.errors.size > limits.max_steps { return (progress, :out_of_steps) }
     if not progress.run_round(goals, limits) { return (progress, :stalled) }
   }
@@ -38,28 +50,38 @@ pub fn solve(take borders: Borders, goals: Goals, limits: Limits) -> (Progress, 
 
 // Returns false, and changes nothing, if it couldn't take a step.
 fn Progress.run_round(edit self, goals: Goals, limits: Limits) -> Bool {
+  proved require is_history(@errors, @borders, goals) and @errors.size <= limits.max_steps
+  claim is_history(@errors, @borders, goals) and @errors.size <= limits.max_steps + 1
+  claim if not result { identical(@borders, old @borders) }
+
   var borders = copy @borders
   borders.drop_unused_points()
   var mesh = triangulate(borders, limits.corner) catch _ { panic("no step makes borders cross") }
   refine(edit mesh, edit borders, limits.longest_edge)
 
   sheet = rubber_sheet(mesh, limits.corner)
-  rules = Rules { mesh, corner: limits.corner, borders, targets: goals.targets }
-  var points = copy mesh.points
+  rules = Rules { mesh, corner: limits.corner, targets: goals.targets }
   errors_before = @errors.size
   loop {
-    moves = push(sheet, borders, points, goals.wanted_growth(borders.areas(points)))
-    step = take_step(rules, points, moves, @errors[@errors.size - 1]) else break
-    points = step.points
+    invariant errors_before <= @errors.size <= limits.max_steps
+    invariant if @errors.size == errors_before {
+      identical(@errors, old @errors)
+    } else {
+      is_history(@errors, borders, goals) and is_unfolded(mesh, borders.points)
+    }
+
+    moves = push(sheet, borders, goals.wanted_growth(borders.areas()))
+    step = take_step(rules, borders, moves, @errors[@errors.size - 1]) else break
+    borders = step.borders
     @errors.push(step.error)
 
-    is_finished = @errors.size > limits.max_steps or goals.are_met(borders.areas(points))
-    if is_finished or step.halvings > 0 or is_strained(mesh, points) { break }
+    is_finished = @errors.size > limits.max_steps or goals.are_met(borders.areas())
+    if is_finished or step.halvings > 0 or is_strained(mesh, borders.points) { break }
   }
 
   if @errors.size == errors_before { return false }
-  @borders = Borders { ..borders, points }
-  @stages.push(Stage(mesh, points))
+  @stages.push(Stage(mesh, borders.points))
+  @borders = borders
   true
 }
 

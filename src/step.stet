@@ -14,37 +14,67 @@ const max_halvings = 20
 // next.
 const max_squash = 8
 
-pub data Step { points: List<GridPoint>, error: F64, halvings: Int }
+pub data Step { borders: Borders, error: F64, halvings: Int }
 
 // What every step on one mesh is judged by.
-pub data Rules { mesh: read Mesh, corner: GridPoint, borders: read Borders, targets: [F64] }
+pub data Rules { mesh: read Mesh, corner: GridPoint, targets: [F64] }
+
+// If no triangle turns over and the frame's points stay on their sides, the triangles still cover
+// the frame exactly once. So no borders cross, and nothing touches that didn't before.
+pub spec fn is_unfolded(mesh: Mesh, points: [GridPoint]) -> Bool {
+  every triangle in 0..mesh.triangle_count() { mesh.twice_area(triangle, points) > 0 }
+}
+
+pub spec fn is_on_same_sides(before: [GridPoint], after: [GridPoint], corner: GridPoint) -> Bool {
+  after.size == before.size and every i, point in before {
+    (after[i].x == 0) == (point.x == 0)
+      and (after[i].y == 0) == (point.y == 0)
+      and (after[i].x == corner.x) == (point.x == corner.x)
+      and (after[i].y == corner.y) == (point.y == corner.y)
+  }
+}
 
 // Returns the longest step toward `moves` that folds nothing and gets the total error below
 // `error`.
-pub fn take_step(rules: Rules, points: [GridPoint], moves: [Vector], error: F64) -> Step? {
-  require moves.size == points.size
+pub fn take_step(rules: Rules, borders: Borders, moves: [Vector], error: F64) -> Step? {
+  require moves.size == borders.points.size
+  claim if result is some(step) {
+    step.borders.rings == borders.rings
+      and is_unfolded(rules.mesh, step.borders.points)
+      and is_on_same_sides(borders.points, step.borders.points, rules.corner)
+  }
+
+  claim if result is some(step) {
+    step.error < error
+      and step.borders.region_count == rules.targets.size
+      and identical(step.error, total_error(step.borders.areas(), rules.targets))
+  }
 
   for halvings in 0..=max_halvings {
-    moved = move_all(points, moves, 1.0.ldexp(-halvings)) else continue
-    if not keeps_frame(points, moved, rules.corner) { continue }
-    if not keeps_triangles(rules.mesh, points, moved) { continue }
+    points = move_all(borders.points, moves, 1.0.ldexp(-halvings)) else continue
+    if not keeps_frame(borders.points, points, rules.corner) { continue }
+    if not keeps_triangles(rules.mesh, borders.points, points) { continue }
 
-    new_error = total_error(rules.borders.areas(moved), rules.targets)
-    if new_error < error { return Step { points: moved, error: new_error, halvings } }
+    moved = Borders { ..borders, points }
+    new_error = total_error(moved.areas(), rules.targets)
+    if new_error < error { return Step { borders: moved, error: new_error, halvings } }
   }
 
   none
 }
 
 fn move_all(points: [GridPoint], moves: [Vector], share: F64) -> List<GridPoint>? {
+  claim if result is some(all) { all.size == points.size }
+
   var moved = List<GridPoint>()
   for i, point in points { moved.push(try point.moved(moves[i].scale(share))) }
   moved
 }
 
-// If the frame's points stay on their sides and no triangle turns over, the triangles still cover
-// the frame exactly once. So no borders cross, and nothing touches that didn't before.
 fn keeps_frame(before: [GridPoint], after: [GridPoint], corner: GridPoint) -> Bool {
+  require after.size == before.size
+  claim if result { is_on_same_sides(before, after, corner) }
+
   for i, point in before {
     if not stays(point.x, after[i].x, corner.x) or not stays(point.y, after[i].y, corner.y) {
       return false
@@ -59,6 +89,8 @@ fn stays(before: Int, after: Int, end: Int) -> Bool {
 }
 
 fn keeps_triangles(mesh: Mesh, before: [GridPoint], after: [GridPoint]) -> Bool {
+  claim if result { is_unfolded(mesh, after) }
+
   for triangle in 0..mesh.triangle_count() {
     area = mesh.twice_area(triangle, after)
     if area <= 0 or area * max_squash < mesh.twice_area(triangle, before) { return false }

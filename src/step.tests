@@ -14,15 +14,15 @@ fn step_corner(corner: Int, move: Vector, target: F64) -> (Int, Int)? {
   ]
 
   ring = Ring { region: 0, corners: [0, 1, 2], is_hole: false, repeats_first: false }
-  borders = Borders { points, rings: [ring], region_count: 1 }
   mesh = Mesh(points, far_corner)
+  borders = Borders { points: mesh.points, rings: [ring], region_count: 1 }
   var moves = List.filled(mesh.points.size, Vector.zero())
   moves[corner] = move
 
   targets = [target]
-  rules = Rules { mesh, corner: far_corner, borders, targets }
-  step = try take_step(rules, mesh.points, moves, total_error([50_000.0], targets))
-  (step.points[corner].x, step.points[corner].y)
+  rules = Rules { mesh, corner: far_corner, targets }
+  step = try take_step(rules, borders, moves, total_error([50_000.0], targets))
+  (step.borders.points[corner].x, step.borders.points[corner].y)
 }
 
 test "a safe step is taken whole" {

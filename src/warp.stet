@@ -3,6 +3,7 @@
 import ./grid { Grid, GridPoint, turn, weighted_mean }
 import ./mesh { Mesh }
 import ./shapes { Frame, Point }
+import ./step { is_unfolded }
 
 // One triangle in this many is kept as a place to start a walk from.
 const landmark_spacing = 8
@@ -10,10 +11,13 @@ const landmark_spacing = 8
 // One round of steps, which took the mesh's points to `moved`, and each triangle evenly with them.
 // The landmarks are triangles, sorted by place.
 pub type Stage { mesh: Mesh, moved: List<GridPoint>, landmarks: List<Int> }
+  claim is_unfolded(@mesh, @moved)
 
 pub type Warp { frame: Frame, grid: Grid, stages: List<Stage> }
 
 pub fn Stage.new(take mesh: Mesh, take moved: List<GridPoint>) -> Stage {
+  proved require is_unfolded(mesh, moved)
+
   count = mesh.triangle_count().ceil_div(landmark_spacing)
   var landmarks = List.filled_by(count, i => i * landmark_spacing)
   landmarks.sort_by_int(triangle => place(mesh, triangle))

@@ -101,6 +101,7 @@ test "the areas and errors are those of the shapes, and the targets are reached"
   for i, region in map.regions {
     actual = area(region.polygons)
     expect region.name == regions[i].name and region.area.is_near(actual, 1e-9)
+    expect region.original_area.is_near(plain_area(regions[i], setting), 1e-8)
     expect region.target_area.is_near(targets[i], 1e-8)
 
     scale = if regions[i].value == 0.0 { plain_area(regions[i], setting) } else { targets[i] }
