@@ -1,0 +1,138 @@
+// Resizes an imaginary island's provinces by population. It prints an SVG picture of the island
+// before and after, and logs how close each province came.
+
+import cartogram { Frame, Options, Point, Polygon, Region }
+import markup
+
+const frame = Frame { min: Point { x: 0.0, y: 0.0 }, max: Point { x: 500.0, y: 400.0 } }
+
+const colors: List<Text> = [
+  "#b9d6a0", "#f2d49b", "#a9cfc4", "#ee9f80", "#d5b8dc", "#f4e98f", "#e8b4b8",
+]
+
+// A town is drawn with its province's name.
+data Province { name: Text, population: F64?, town: Point, outline: List<Point> }
+
+fn at(x: Int, y: Int) -> Point { Point { x: F64(x), y: F64(y) } }
+
+fn points(text: Str) -> List<Point> {
+  text.words().map(pair => {
+    numbers = pair.split(',').map(number => number.to_int() else panic("the island is mistyped"))
+    at(numbers[0], numbers[1])
+  })
+}
+
+fn island() -> List<Province> {
+  [
+    Province {
+      name: "Fells",
+      population: 90_000.0,
+      town: at(150, 130),
+      outline: points("80,150 95,100 140,85 165,60 230,70 220,125 240,180 170,195 120,180"),
+    },
+    Province {
+      name: "Wolds",
+      population: 160_000.0,
+      town: at(290, 130),
+      outline: points("230,70 275,90 330,70 375,105 345,150 330,195 285,205 240,180 220,125"),
+    },
+    Province {
+      name: "Marsh",
+      population: 210_000.0,
+      town: at(150, 245),
+      outline: points(
+        "80,150 120,180 170,195 240,180 225,240 210,305 160,320 130,280 85,265 100,205"
+      ),
+    },
+    Province {
+      name: "Port",
+      population: 620_000.0,
+      town: at(328, 232),
+      outline: points("285,205 330,195 365,220 355,255 320,265 295,245"),
+    },
+    Province {
+      name: "Vale",
+      population: 330_000.0,
+      town: at(262, 270),
+      outline: points("240,180 285,205 295,245 320,265 305,310 260,330 210,305 225,240"),
+    },
+    Province {
+      name: "Cape",
+      population: 240_000.0,
+      town: at(380, 170),
+      outline: points("375,105 420,130 405,165 420,200 365,220 330,195 345,150"),
+    },
+    Province {
+      name: "Skerry",
+      population: none,
+      town: at(410, 315),
+      outline: points("380,305 410,288 442,305 432,338 392,340"),
+    },
+  ]
+}
+
+fn main() {
+  provinces = island()
+  regions = provinces.map(province => Region {
+    name: province.name,
+    polygons: [Polygon { outline: province.outline }],
+    value: province.population,
+  })
+
+  map = cartogram.resize(regions, frame, Options { on_missing: :keep_area })
+  for region in map.regions {
+    growth = (region.area / region.original_area).to_fixed(2)
+    Log.line(
+      "{region.name}: {growth} times its size, {(100.0 * region.error).to_fixed(2)}% off target"
+    )
+  }
+
+  for name in map.missing { Log.line("{name} has no value, and so kept its area") }
+
+  before = draw(provinces, regions.map(it => it.polygons), point => point)
+  after = draw(provinces, map.regions.map(it => it.polygons), point => {
+    map.warp.carry(point) else panic("only points of the frame are drawn")
+  })
+
+  picture: Html = """
+    <svg xmlns="http://www.w3.org/2000/svg" viewBox="0 0 1020 400" font-family="sans-serif" font-size="13">
+    <g>{before}</g><g transform="translate(520)">{after}</g>
+    </svg>
+    """
+  Console.print(picture.text())
+}
+
+// Draws the provinces, with a grid and towns that are moved by `carry`.
+fn draw(provinces: [Province], shapes: [List<Polygon>], carry: fn(Point) -> Point) -> List<Html> {
+  var parts: List<Html> = ["<rect width='500' height='400' fill='#e3f0f7'/>"]
+  for i, province in provinces {
+    outline = shapes[i].flat_map(it => it.rings()).map(ring => "{path(ring)}Z").join("")
+    color: Str = if province.population is none { "#ccc" } else { colors[i] }
+    parts.push("<path d='{outline}' fill='{color}' fill-rule='evenodd' stroke='#444'/>")
+  }
+
+  // A straight line comes out curved, so it's carried as many points.
+  var lines = ""
+  for x in 25..500 by 25 {
+    lines.add(path(List.filled_by(201, i => carry(at(x, 2 * i)))))
+  }
+
+  for y in 25..400 by 25 {
+    lines.add(path(List.filled_by(251, i => carry(at(2 * i, y)))))
+  }
+
+  parts.push("<path d='{lines}' fill='none' stroke='#246' stroke-opacity='0.15'/>")
+
+  for province in provinces {
+    town = carry(province.town)
+    (x, y) = (town.x.to_fixed(1), town.y.to_fixed(1))
+    parts.push("<circle cx='{x}' cy='{y}' r='2.5'/>")
+    parts.push("<text x='{x}' y='{y}' dy='-6' text-anchor='middle'>{province.name}</text>")
+  }
+
+  parts
+}
+
+fn path(points: [Point]) -> Text {
+  "M" + points.map(point => "{point.x.to_fixed(1)},{point.y.to_fixed(1)}").join(" ")
+}
