@@ -3,7 +3,6 @@
 // Triangle t has the sides 3t, 3t + 1 and 3t + 2, which run counterclockwise. An edge between two
 // triangles is a side of each, and those two sides are twins.
 
-import arrays
 import random
 import ./grid { GridPoint, is_in_circle, turn }
 
@@ -28,7 +27,7 @@ pub fn Mesh.new(points: [GridPoint], corner: GridPoint) -> Mesh {
   ]
 
   for point in frame { all.push_unique(point) }
-  [a, b, c, d] = arrays.map(frame, point => all.find(point) else panic("it was just added"))
+  [a, b, c, d] = frame.filter_map(point => all.find(point)) else panic("they were just added")
 
   var mesh = Mesh { exits: List.filled(all.size, u32(0)), points: all, sides: [] }
   (lower, upper) = (mesh.new_triangle(), mesh.new_triangle())

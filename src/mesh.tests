@@ -36,7 +36,8 @@ test "any points give a Delaunay tiling of the frame" (places: List<(Place, Plac
   expect_tiling(mesh, far_corner)
 
   for triangle in 0..mesh.triangle_count() {
-    [a, b, c] = arrays.map(mesh.corners(triangle), corner => mesh.points[corner])
+    [i, j, k] = mesh.corners(triangle)
+    (a, b, c) = (mesh.points[i], mesh.points[j], mesh.points[k])
     expect not mesh.points.any(point => is_in_circle(a, b, c, point))
   }
 }
