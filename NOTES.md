@@ -14,3 +14,13 @@
 5. A missing value is reported, and is never treated as zero.
 6. The areas and errors that I'm told are those of the shapes that I get.
 7. A point that I carry through the warp stays in its region.
+
+## Other rules
+- Each ring keeps its direction, its starting corner and whether it repeats its first point. A point that's repeated straight away comes back once.
+- A map that's already within the tolerance takes no steps, and gets no points but its neighbors' corners.
+- Coordinates come back rounded to the grid, even if nothing moved. Those within `snap` of the frame are moved onto it.
+- Lakes and the sea have no target, and keep roughly the area that they had.
+- A region's own polygons may adjoin. A ring or a spike with no area is carried along, so long as its region has some area.
+- Names are only labels, and needn't be unique.
+- No regions at all, or only regions with no value under `:keep_area`, give the map back unchanged.
+- The same input always gives the same map.
