@@ -98,3 +98,26 @@ test "strips that fill the frame are stretched evenly" {
     expect moved.x.is_near(to, 1e-4) and moved.y.is_near(3.0, 1e-4)
   }
 }
+
+test "a border that's jagged at every scale doesn't need many more steps" {
+  var border = ring("5,2 5,8")
+  for _ in 0..12 {
+    var finer: List<Point> = [border[0]]
+    for i in 1..border.size {
+      (a, b) = (border[i - 1], border[i])
+      (dx, dy) = (b.x - a.x, b.y - a.y)
+      aside = if i == 1 or i == border.size - 1 { 0.0 } else if i % 2 == 0 { 0.12 } else { -0.12 }
+      finer.extend([Point { x: a.x + dx / 2.0 - aside * dy, y: a.y + dy / 2.0 + aside * dx }, b])
+    }
+
+    border = finer
+  }
+
+  regions = [
+    Region { name: "left", polygons: [Polygon { outline: border + ring("2,8 2,2") }], value: 9.0 },
+    Region { name: "right", polygons: [Polygon { outline: border + ring("8,8 8,2") }], value: 1.0 },
+  ]
+
+  map = resize(regions, page, coarse)
+  expect map.ending == :within_tolerance and map.total_errors.size <= 6
+}

@@ -24,9 +24,13 @@ const max_adjustments = 20
 const safe_contrast = 16.0
 const safe_height = 1e5
 
+// A border that's jagged at many scales adds up a strain from each. Stiffening its detail by this
+// power of how fine it is keeps that sum small, so the detail rides along and keeps its shape.
+const detail_stiffening = 0.75
+
 // Returns the mesh as a sheet that resists stretching evenly, and slides along the frame.
-pub fn rubber_sheet(mesh: Mesh, corner: GridPoint) -> Net {
-  thicknesses = sheet_thicknesses(mesh)
+pub fn rubber_sheet(mesh: Mesh, spacings: [F64], corner: GridPoint) -> Net {
+  thicknesses = sheet_thicknesses(mesh, spacings)
   var springs = List<Spring>()
   for side in 0..mesh.side_count() {
     var stiffness = thicknesses[side / 3] * side_stiffness(mesh, side)
@@ -42,10 +46,10 @@ pub fn rubber_sheet(mesh: Mesh, corner: GridPoint) -> Net {
   Net(mesh.points, springs, freedoms)
 }
 
-// Returns how much stiffer than the plain sheet each triangle is. That protects two kinds from
+// Returns how much stiffer than the plain sheet each triangle is. That protects three kinds from
 // being crushed: one that's tiny beside its neighbors, and so bears forces that are large for its
-// size, and one that's getting too thin for the grid.
-fn sheet_thicknesses(mesh: Mesh) -> List<F64> {
+// size, one in a border's fine detail, and one that's getting too thin for the grid.
+fn sheet_thicknesses(mesh: Mesh, spacings: [F64]) -> List<F64> {
   lengths = List.filled_by(mesh.side_count(), side => mesh.length(side))
   var longest_at = List.filled(mesh.points.size, 0.0)
   for side, length in lengths {
@@ -57,7 +61,9 @@ fn sheet_thicknesses(mesh: Mesh) -> List<F64> {
     base = max(lengths[3 * triangle], max(lengths[3 * triangle + 1], lengths[3 * triangle + 2]))
     height = F64(mesh.twice_area(triangle, mesh.points)) / base
     load = max(longest_at[a], max(longest_at[b], longest_at[c]))
-    max(1.0, load / (safe_contrast * base)) * max(1.0, safe_height / height)
+    fineness = min(spacings[a], min(spacings[b], spacings[c])) / (safe_contrast * base)
+    max(1.0, max(load / (safe_contrast * base), fineness.pow(detail_stiffening)))
+      * max(1.0, safe_height / height)
   })
 }
 

@@ -10,11 +10,11 @@ fn growth(regions: [Region], shares: [F64]) -> List<F64> {
   grid = Grid(page)
   var borders = join(regions, page, grid, 1000.0)
   var mesh = triangulate(borders, grid.corner)
-  refine(edit mesh, edit borders, 1.0 / grid.cell)
+  spacings = refine(edit mesh, edit borders, 1.0 / grid.cell)
 
   before = borders.areas()
   wanted = List.filled_by(before.size, i => before[i] * shares[i])
-  moves = push(rubber_sheet(mesh, grid.corner), borders, wanted)
+  moves = push(rubber_sheet(mesh, spacings, grid.corner), borders, wanted)
   for i, edit point in borders.points { point = point.moved(moves[i]) else panic("it's small") }
 
   after = borders.areas()

@@ -18,7 +18,8 @@ const finest_spacing = 65536.0
 
 // Splits each edge that's longer than `longest`, or is long for a ring near it. Afterward the
 // borders have the mesh's points, and run through those that were added along them.
-pub fn refine(edit mesh: Mesh, edit borders: Borders, longest: F64) {
+// Returns the length that it aimed for at each point.
+pub fn refine(edit mesh: Mesh, edit borders: Borders, longest: F64) -> List<F64> {
   var spacings = List.filled(mesh.points.size, longest)
   for ring in borders.rings {
     if ring.twice_signed_area(borders.points) == 0 { continue }
@@ -31,6 +32,7 @@ pub fn refine(edit mesh: Mesh, edit borders: Borders, longest: F64) {
 
   borders.points = mesh.points
   for edit ring in borders.rings { ring.subdivide((low, high) => middles.get((low, high))) }
+  spacings
 }
 
 // Makes one pass over the mesh, and says whether it split anything. `spacings` has the length that

@@ -10,7 +10,7 @@ fn refined(regions: [Region]) -> (Mesh, List<List<Point>>) {
   grid = Grid(page)
   var borders = join(regions, page, grid, 1000.0)
   var mesh = triangulate(borders, grid.corner)
-  refine(edit mesh, edit borders, 1.0 / grid.cell)
+  _ = refine(edit mesh, edit borders, 1.0 / grid.cell)
   expect_tiling(mesh, grid.corner)
 
   borders.drop_unused_points()

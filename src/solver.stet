@@ -57,9 +57,9 @@ fn Progress.run_round(edit self, goals: Goals, limits: Limits) -> Bool {
   var borders = copy @borders
   borders.drop_unused_points()
   var mesh = triangulate(borders, limits.corner) catch _ { panic("no step makes borders cross") }
-  refine(edit mesh, edit borders, limits.longest_edge)
+  spacings = refine(edit mesh, edit borders, limits.longest_edge)
 
-  sheet = rubber_sheet(mesh, limits.corner)
+  sheet = rubber_sheet(mesh, spacings, limits.corner)
   rules = Rules { mesh, corner: limits.corner, targets: goals.targets }
   errors_before = @errors.size
   loop {
