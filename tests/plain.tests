@@ -36,6 +36,21 @@ pub fn Edge.cuts(self, other: Edge) -> Bool {
     or (side(self, other.a) * side(self, other.b) < 0 and side(other, @a) * side(other, @b) < 0)
 }
 
+// Says whether any edge cuts another. Only those that overlap from left to right are compared.
+pub fn has_cut(all: [Edge]) -> Bool {
+  sorted = all.sorted_by(edge => edge.a.x)
+  for i, edge in sorted {
+    for other in sorted[i + 1..] {
+      if other.a.x > edge.b.x { break }
+      if max(edge.a.y, edge.b.y) < min(other.a.y, other.b.y) { continue }
+      if min(edge.a.y, edge.b.y) > max(other.a.y, other.b.y) { continue }
+      if edge.cuts(other) or other.cuts(edge) { return true }
+    }
+  }
+
+  false
+}
+
 pub fn Edge.distance(self, point: Point) -> F64 {
   (dx, dy) = (@b.x - @a.x, @b.y - @a.y)
   along = (((point.x - @a.x) * dx + (point.y - @a.y) * dy) / (dx * dx + dy * dy)).clamp(0.0, 1.0)
@@ -102,4 +117,10 @@ test "edges cut each other if they cross, or one ends along the other" {
   expect edge.cuts(Edge { a: start, b: Point { x: 2.0, y: 0.0 } })
   expect edge.cuts(Edge { a: start, b: Point { x: 1.0, y: 1.0 } })
   expect not edge.cuts(Edge { a: start, b: edge.b }) and not edge.cuts(edge)
+}
+
+test "the sweep finds a cut just when a search of every pair does" (places: List<(u8, u8)>) {
+  outline = places.map(((x, y)) => Point { x: F64(x % 5), y: F64(y % 5) })
+  all = edges([Polygon { outline }])
+  expect has_cut(all) == all.any(edge => all.any(other => edge.cuts(other)))
 }
