@@ -2,13 +2,13 @@
 
 pub module
 
-import ./src/borders { join }
+import ./src/borders { Borders, join }
 import ./src/grid { Grid }
 import ./src/layout { check_layout }
 import ./src/pace { Goals }
 import ./src/shapes
 import ./src/solver { solve }
-import ./src/targets { check_values, target_areas }
+import ./src/targets { check_values, is_in_proportion, target_areas, unvalued_names }
 import ./src/warp
 
 pub type Point = shapes.Point
@@ -96,10 +96,24 @@ pub fn resize(regions: [Region], frame: Frame, options: Options = Options {}) ->
     }
   }
 
+  // Just the regions that have no value are named, whether the call carries on or not.
+  claim if succeeds { result.missing == unvalued_names(regions) }
+  claim if fails :missing_values(names) { names == unvalued_names(regions) }
+
+  // The targets share out the original areas in proportion to the values.
+  claim if succeeds {
+    grid = Grid(frame)
+    originals = joined(regions, frame, options).areas()
+    targets = target_areas(regions, originals)
+    is_in_proportion(regions, originals, targets) and every i, region in result.regions {
+      identical(region.original_area, grid.area(originals[i]))
+        and identical(region.target_area, grid.area(targets[i]))
+    }
+  }
+
   grid = Grid(frame)
   missing = check_values(regions, options.on_missing)
-  longer_side = F64(max(grid.corner.x, grid.corner.y))
-  borders = join(regions, frame, grid, options.snap * longer_side)
+  borders = joined(regions, frame, options)
   check_layout(borders, regions, grid)
 
   originals = borders.areas()
@@ -112,7 +126,7 @@ pub fn resize(regions: [Region], frame: Frame, options: Options = Options {}) ->
 
   limits = solver.Limits {
     corner: grid.corner,
-    longest_edge: longer_side / F64(options.detail),
+    longest_edge: grid.longer_side() / F64(options.detail),
     max_steps: options.max_steps,
   }
 
@@ -136,4 +150,10 @@ pub fn resize(regions: [Region], frame: Frame, options: Options = Options {}) ->
     total_errors: progress.errors,
     warp: warp.through(frame, grid, progress.stages),
   }
+}
+
+// Returns the map that the work starts from, which is the caller's, snapped to the grid and joined.
+fn joined(regions: [Region], frame: Frame, options: Options) -> Borders fails Problem {
+  grid = Grid(frame)
+  join(regions, frame, grid, options.snap * grid.longer_side())
 }

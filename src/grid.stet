@@ -47,6 +47,9 @@ pub fn Grid.point(self, at: GridPoint) -> Point {
   Point { x: @origin.x + F64(at.x) * @cell, y: @origin.y + F64(at.y) * @cell }
 }
 
+// Returns the length of the frame's longer side, in cells.
+pub fn Grid.longer_side(self) -> F64 { F64(max(@corner.x, @corner.y)) }
+
 // Converts an area in cells to the caller's units.
 pub fn Grid.area(self, cells: F64) -> F64 { cells * (@cell * @cell) }
 

@@ -1,3 +1,5 @@
+import math
+
 fn valued(values: [F64?]) -> List<Region> {
   List.filled_by(values.size, i => Region { name: "r{i}", polygons: [], value: values[i] })
 }
@@ -12,6 +14,15 @@ test "values whose sum would overflow still share it" {
 
 test "a region with no value keeps its area, and gives none of it to the others" {
   expect target_areas(valued([1.0, none, 3.0]), [2.0, 5.0, 2.0]) == [1.0, 5.0, 3.0]
+}
+
+// Adding up is only tested, since the proof gives no bound on the rounding of a long sum.
+test "the targets add up to the area that there was" (draws: List<(F64, u32)>) {
+  values: List<F64?> = draws.filter(it => it.0.is_finite()).map(it => it.0.abs())
+  regions = valued(values + [1e-300])
+  areas = List.filled_by(regions.size, i => 0.5 + F64(draws.get(i)?.1 else 0))
+  whole = math.sum(areas)
+  expect math.sum(target_areas(regions, areas)).is_near(whole, 1e-12 * whole)
 }
 
 test "every missing value is named, whether or not it's refused" {
