@@ -8,8 +8,10 @@ import ./src/layout { check_layout }
 import ./src/pace { Goals }
 import ./src/shapes
 import ./src/solver { solve }
-import ./src/targets { check_values, is_in_proportion, target_areas, unvalued_names }
-import ./src/warp
+import ./src/targets { check_values, is_in_proportion, target_areas, total_error, unvalued_names }
+import ./src/terms/area { twice_enclosed }
+import ./src/terms/drawing { shows }
+import ./src/warp { final_borders }
 
 pub type Point = shapes.Point
 pub type Frame = shapes.Frame
@@ -72,9 +74,14 @@ pub fn resize(regions: [Region], frame: Frame, options: Options = Options {}) ->
       }
   }
 
-  // It says that it's within the tolerance only if every region is.
-  claim if succeeds and result.ending == :within_tolerance {
-    every region in result.regions { region.error.abs() <= options.tolerance }
+  // It says that it's within the tolerance just when every region is, and doesn't run out early.
+  claim if succeeds {
+    (result.ending == :within_tolerance)
+      == every region in result.regions { region.error.abs() <= options.tolerance }
+  }
+
+  claim if succeeds and result.ending == :out_of_steps {
+    result.total_errors.size == options.max_steps + 1
   }
 
   // No region is lost, and none that lacks a value gets through without being asked for and named.
@@ -111,6 +118,29 @@ pub fn resize(regions: [Region], frame: Frame, options: Options = Options {}) ->
     }
   }
 
+  // The polygons show the final borders, and each area is what those enclose.
+  claim if succeeds {
+    (grid, finish) = (Grid(frame), final_borders(result.warp))
+    every i, region in result.regions {
+      shows(region.polygons, i, finish.rings, finish.points, grid)
+        and finish.twice_areas()[i] == twice_enclosed(finish, i)
+        and identical(region.area, grid.area(F64(finish.twice_areas()[i]) / 2.0))
+    }
+  }
+
+  // Each error is that of those same areas, and so is the last total. The first is the given map's.
+  claim if succeeds {
+    (originals, areas) =
+      (joined(regions, frame, options).areas(), final_borders(result.warp).areas())
+    targets = target_areas(regions, originals)
+    identical(result.total_errors.first(), total_error(originals, targets))
+      and identical(result.total_errors.last(), total_error(areas, targets))
+      and every i, region in result.regions {
+        scale = if targets[i] > 0.0 { targets[i] } else { originals[i] }
+        identical(region.error, (areas[i] - targets[i]) / scale)
+      }
+  }
+
   grid = Grid(frame)
   missing = check_values(regions, options.on_missing)
   borders = joined(regions, frame, options)
@@ -131,6 +161,7 @@ pub fn resize(regions: [Region], frame: Frame, options: Options = Options {}) ->
   }
 
   (progress, ending) = solve(borders, goals, limits)
+  if not progress.borders.is_right_way_round() { panic("no step turns a ring inside out") }
 
   areas = progress.borders.areas()
   polygons = progress.borders.polygons(grid)
@@ -148,7 +179,7 @@ pub fn resize(regions: [Region], frame: Frame, options: Options = Options {}) ->
     missing,
     ending,
     total_errors: progress.errors,
-    warp: warp.through(frame, grid, progress.stages),
+    warp: warp.through(frame, grid, progress.stages, proof_only(progress.borders)),
   }
 }
 

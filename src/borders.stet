@@ -4,6 +4,8 @@
 import ./grid { Grid, GridPoint, is_obtuse, turn }
 import ./nearby { PointTree }
 import ./shapes { Frame, Point, Polygon, Problem, Region }
+import ./terms/area { places, shoelace, twice_bounded, twice_enclosed }
+import ./terms/drawing { Loop, drawn, loops, shows }
 
 pub data Ring {
   region: Int,
@@ -121,8 +123,12 @@ pub fn Ring.edges(self) -> List<(Int, Int)> {
 }
 
 pub fn Ring.twice_signed_area(self, points: [GridPoint]) -> i128 {
+  claim result == shoelace(places(self, points))
+
   var total: i128 = 0
   for i in 2..@corners.size {
+    invariant total == shoelace(places(self, points).first_items(i))
+
     total += turn(points[@corners[0]], points[@corners[i - 1]], points[@corners[i]])
   }
 
@@ -133,13 +139,37 @@ pub fn Ring.twice_signed_area(self, points: [GridPoint]) -> i128 {
 pub fn Borders.areas(self) -> List<F64> {
   claim result.size == @region_count
 
+  @twice_areas().map(area => F64(area) / 2.0)
+}
+
+pub fn Borders.twice_areas(self) -> List<i128> {
+  claim result.size == @region_count
+  claim every region, area in result { area == twice_bounded(@rings, @points, region) }
+
   var doubled = List<i128>.filled(@region_count, 0)
-  for ring in @rings {
+  for at, ring in @rings {
+    invariant doubled.size == @region_count
+    invariant every region, area in doubled { area == twice_bounded(@rings[..at], @points, region) }
+
     area = ring.twice_signed_area(@points)
     doubled[ring.region] += if ring.is_region_on_left { area } else { -area }
   }
 
-  doubled.map(area => F64(area) / 2.0)
+  doubled
+}
+
+// Says whether each ring still runs the way that it did. If not, `areas` would count it backward.
+pub fn Borders.is_right_way_round(self) -> Bool {
+  claim if result {
+    every region in 0..@region_count {
+      twice_bounded(@rings, @points, region) == twice_enclosed(self, region)
+    }
+  }
+
+  @rings.all(ring => {
+    area = ring.twice_signed_area(@points)
+    area == 0 or ring.is_region_on_left == ((area > 0) != ring.is_hole)
+  })
 }
 
 // Forgets the points that no ring uses, such as those that a mesh added between the borders.
@@ -159,18 +189,40 @@ pub fn Borders.drop_unused_points(edit self) {
 
 // Returns each region's polygons, in the caller's coordinates.
 pub fn Borders.polygons(self, grid: Grid) -> List<List<Polygon>> {
-  var regions = List<List<Polygon>>.filled(@region_count, [])
-  for ring in @rings {
-    var points: List<Point> = ring.corners.map(corner => grid.point(@points[corner]))
-    if ring.repeats_first { points.push(points[0]) }
+  claim result.size == @region_count
+  claim every region, polygons in result { shows(polygons, region, @rings, @points, grid) }
 
-    edit polygons = regions[ring.region]
-    if ring.is_hole {
-      polygons[polygons.size - 1].holes.push(points)
-    } else {
-      polygons.push(Polygon { outline: points })
+  var regions = List<List<Polygon>>.filled(@region_count, [])
+  for at, ring in @rings {
+    invariant regions.size == @region_count
+    invariant every region, polygons in regions {
+      shows(polygons, region, @rings[..at], @points, grid)
     }
+
+    add_ring(edit regions[ring.region], ring.draw(@points, grid), ring.is_hole)
   }
 
   regions
+}
+
+fn Ring.draw(self, points: [GridPoint], grid: Grid) -> List<Point> {
+  claim identical(result[..], drawn(self, points, grid))
+
+  var line: List<Point> = @corners.map(corner => grid.point(points[corner]))
+  if @repeats_first { line.push(line[0]) }
+  line
+}
+
+fn add_ring(edit polygons: List<Polygon>, take points: List<Point>, is_hole: Bool) {
+  claim identical(loops(polygons), loops(old polygons) + [Loop { is_hole, points }])
+
+  if is_hole {
+    spec before = polygons
+    polygons[polygons.size - 1].holes.push(points)
+    prove identical(polygons[..polygons.size - 1], before[..polygons.size - 1])
+    prove identical(polygons[..], polygons[..polygons.size - 1] + [polygons[polygons.size - 1]])
+    prove identical(before[..], before[..polygons.size - 1] + [before[polygons.size - 1]])
+  } else {
+    polygons.push(Polygon { outline: points })
+  }
 }

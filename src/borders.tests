@@ -52,3 +52,11 @@ test "a point outside the frame is refused" {
   lost.polygons[0].outline[1].x = F64.nan()
   expect joined([lost]) fails :outside_frame("b", _)
 }
+
+test "a ring that has turned inside out is noticed" {
+  var borders = joined([region("a", "1,1 9,1 9,9 1,9 / 2,2 3,2 3,3 + 0,0 0,1")])
+  expect borders.is_right_way_round()
+
+  borders.rings[each(0, 1)].corners.reverse()
+  expect not borders.is_right_way_round()
+}

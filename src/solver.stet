@@ -36,6 +36,8 @@ pub spec fn is_history(errors: [F64], borders: Borders, goals: Goals) -> Bool {
 pub fn solve(take borders: Borders, goals: Goals, limits: Limits) -> (Progress, Ending) {
   claim is_history(result.0.errors, result.0.borders, goals)
   claim result.0.errors.size <= limits.max_steps + 1
+  claim identical(result.0.errors[0], total_error(borders.areas(), goals.targets))
+  claim if result.1 == :out_of_steps { result.0.errors.size == limits.max_steps + 1 }
   claim (result.1 == :within_tolerance) == goals.are_met(result.0.borders.areas())
 
   error = total_error(borders.areas(), goals.targets)
@@ -52,6 +54,7 @@ pub fn solve(take borders: Borders, goals: Goals, limits: Limits) -> (Progress, 
 fn Progress.run_round(edit self, goals: Goals, limits: Limits) -> Bool {
   proved require is_history(@errors, @borders, goals) and @errors.size <= limits.max_steps
   claim is_history(@errors, @borders, goals) and @errors.size <= limits.max_steps + 1
+  claim identical(@errors[0], (old @errors)[0])
   claim if not result { identical(@borders, old @borders) }
 
   var borders = copy @borders

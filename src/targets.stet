@@ -181,13 +181,31 @@ fn largest_value(regions: [Region]) -> F64 {
   largest
 }
 
+spec fn sum_of(amounts: [F64]) -> F64 {
+  last = amounts.last() else return 0.0
+  sum_of(amounts[..amounts.size - 1]) + last
+}
+
+spec fn sum_of_distances(areas: [F64], targets: [F64]) -> F64 {
+  if targets.is_empty() or areas.size < targets.size { return 0.0 }
+  last = targets.size - 1
+  sum_of_distances(areas, targets[..last]) + (areas[last] - targets[last]).abs()
+}
+
 // Returns the sum of each area's distance from its target, as a share of all the targets.
 pub fn total_error(areas: [F64], targets: [F64]) -> F64 {
   require areas.size == targets.size
+  claim identical(
+    result,
+    if areas.is_empty() { 0.0 } else { sum_of_distances(areas, targets) / sum_of(targets) },
+  )
 
   if areas.is_empty() { return 0.0 }
   var misplaced = 0.0, total = 0.0
   for i, target in targets {
+    invariant identical(misplaced, sum_of_distances(areas, targets[..i]))
+    invariant identical(total, sum_of(targets[..i]))
+
     misplaced += (areas[i] - target).abs()
     total += target
   }

@@ -1,5 +1,6 @@
 // Remembers how the whole frame moved, so that any point can be moved the same way.
 
+import ./borders { Borders }
 import ./grid { Grid, GridPoint, turn, weighted_mean }
 import ./mesh { Mesh }
 import ./shapes { Frame, Point }
@@ -13,7 +14,10 @@ const landmark_spacing = 8
 pub type Stage { mesh: Mesh, moved: List<GridPoint>, landmarks: List<Int> }
   claim is_unfolded(@mesh, @moved)
 
-pub type Warp { frame: Frame, grid: Grid, stages: List<Stage> }
+pub type Warp { frame: Frame, grid: Grid, stages: List<Stage>, finish: ProofOnly<Borders> }
+
+// The borders as they ended up. This isn't a method, since a Warp's methods are the caller's too.
+pub spec fn final_borders(warp: Warp) -> Borders { warp.finish }
 
 pub fn Stage.new(take mesh: Mesh, take moved: List<GridPoint>) -> Stage {
   proved require is_unfolded(mesh, moved)
@@ -35,8 +39,13 @@ fn Stage.carry(self, point: GridPoint) -> GridPoint {
   weighted_mean([@moved[i], @moved[j], @moved[k]], weights)
 }
 
-pub fn through(frame: Frame, grid: Grid, take stages: List<Stage>) -> Warp {
-  Warp { frame, grid, stages }
+pub fn through(
+  frame: Frame,
+  grid: Grid,
+  take stages: List<Stage>,
+  finish: ProofOnly<Borders>,
+) -> Warp {
+  Warp { frame, grid, stages, finish }
 }
 
 // Returns where a point of the original map ended up, or none if it isn't in the frame.
