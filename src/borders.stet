@@ -6,6 +6,7 @@ import ./nearby { PointTree }
 import ./shapes { Frame, Point, Polygon, Problem, Region }
 import ./terms/area { places, shoelace, twice_bounded, twice_enclosed }
 import ./terms/drawing { Loop, drawn, loops, shows }
+import ./terms/links { Link, Middles, is_ascending, is_chain, links, pieces_ahead, split_path }
 
 pub data Ring {
   region: Int,
@@ -80,28 +81,48 @@ fn Borders.merge_points(edit self, reach: F64) {
 // Where one ring's corner lies along another's edge, gives that edge the corner too.
 fn Borders.add_junctions(edit self, reach: F64) {
   tree = PointTree(@points)
-  for edit ring in @rings {
-    ring.subdivide((from, to) => {
-      a = @points[from]
-      b = @points[to]
-      tree.near(a, b, reach)
+  var junctions = Middles(), pending = @rings.flat_map(ring => ring.edges())
+  while pending.pop() is some((from, to)) {
+    (low, high) = (min(from, to), max(from, to))
+    if junctions.has((low, high)) { continue }
+
+    (a, b) = (@points[low], @points[high])
+    junction = tree.near(a, b, reach)
         .filter(index => is_obtuse(a, @points[index], b))
         .min_by(index => ((a.distance(@points[index]) - b.distance(@points[index])).abs(), index))
-    })
+      else continue
+    junctions[(low, high)] = junction
+    pending.extend([(low, junction), (junction, high)])
   }
+
+  for edit ring in @rings { ring.subdivide(junctions) }
 }
 
-// Splits each edge at the point that `split` names, and then its two parts, until it names no more.
-// It's given an edge's ends in the same order from both sides, so neighbors get the same points.
-pub fn Ring.subdivide(edit self, split: fn(Int, Int) -> Int?) {
+// Splits each edge at its middle, if it has one, and then its two parts in the same way.
+pub fn Ring.subdivide(edit self, middles: Middles) {
+  claim self == Ring { ..old self, corners: @corners }
+  claim if is_ascending(middles) { links(self) == split_path(middles, links(old self)) }
+
   var corners = List<Int>(), ahead = List<Int>()
+  spec var done: [Link] = []
   for index, start in @corners {
+    invariant ahead.is_empty() and corners.first() == if index > 0 { @corners[0] } else { none }
+    invariant is_chain(done, corners, if index > 0 { links(self)[index - 1].1 } else { 0 })
+    invariant if is_ascending(middles) { done == split_path(middles, links(self)[..index]) }
+
     var from = start
     ahead.push(@corner_after(index))
     while ahead.last() is some(to) {
-      if split(min(from, to), max(from, to)) is some(between) {
+      invariant is_chain(done, corners, from) and (ahead.first() else from) == links(self)[index].1
+      invariant (corners.first() else from) == @corners[0] and corners.size + ahead.size > 0
+      invariant if is_ascending(middles) {
+        done + pieces_ahead(middles, from, ahead) == split_path(middles, links(self)[..=index])
+      }
+
+      if middles.get((min(from, to), max(from, to))) is some(between) {
         ahead.push(between)
       } else {
+        spec done = done + [(from, to)]
         corners.push(from)
         from = to
         _ = ahead.pop()

@@ -3,6 +3,7 @@
 import ./borders { Borders, Ring }
 import ./grid { GridPoint, is_obtuse, turn }
 import ./mesh { Mesh, next, previous }
+import ./terms/links { Middles }
 
 // However small a ring is, edges at its corners should be about this share of its width.
 const ring_spacing = 0.125
@@ -27,11 +28,11 @@ pub fn refine(edit mesh: Mesh, edit borders: Borders, longest: F64) -> List<F64>
     for corner in ring.corners { spacings[corner] = min(spacings[corner], spacing) }
   }
 
-  var middles = Map<(Int, Int), Int>()
+  var middles = Middles()
   while split_long_edges(edit mesh, edit spacings, edit middles, longest) {}
 
   borders.points = mesh.points
-  for edit ring in borders.rings { ring.subdivide((low, high) => middles.get((low, high))) }
+  for edit ring in borders.rings { ring.subdivide(middles) }
   spacings
 }
 
@@ -40,7 +41,7 @@ pub fn refine(edit mesh: Mesh, edit borders: Borders, longest: F64) -> List<F64>
 fn split_long_edges(
   edit mesh: Mesh,
   edit spacings: List<F64>,
-  edit middles: Map<(Int, Int), Int>,
+  edit middles: Middles,
   longest: F64,
 ) -> Bool {
   points_before = mesh.points.size

@@ -1,0 +1,54 @@
+// What claims mean by a ring's edges, and by splitting them.
+
+import ../borders { Ring }
+
+// An edge, as the indexes of the points that it runs from and to.
+pub type Link = (Int, Int)
+
+// The point that each edge is split at. A key has its lower end first, so that both sides find it.
+pub type Middles = Map<Link, Int>
+
+// A ring that has shrunk to one point has one link, from that point to itself.
+pub spec fn links(ring: Ring) -> [Link] {
+  size = ring.corners.size
+  range_list(0, size)
+    .map(i => (ring.corners[i], ring.corners[if i + 1 == size { 0 } else { i + 1 }]))
+}
+
+pub spec fn ordered(link: Link) -> Link { (min(link.0, link.1), max(link.0, link.1)) }
+
+// The same links, as the region on their other side has them.
+pub spec fn backward(path: [Link]) -> [Link] { path.reversed().map(link => (link.1, link.0)) }
+
+// Each middle was added after the ends of its edge.
+pub spec fn is_ascending(middles: Middles) -> Bool {
+  every link, middle in middles { max(link.0, link.1) < middle }
+}
+
+// The links that one becomes when it's split, and its parts are split in turn.
+pub spec fn pieces(middles: Middles, link: Link) -> [Link] {
+  decreases Int.max_value() - max(link.0, link.1)
+
+  if middles.get(ordered(link)) is some(middle) and max(link.0, link.1) < middle {
+    pieces(middles, (link.0, middle)) + pieces(middles, (middle, link.1))
+  } else {
+    [link]
+  }
+}
+
+pub spec fn split_path(middles: Middles, path: [Link]) -> [Link] {
+  path.flat_map(link => pieces(middles, link))
+}
+
+// The pieces of a path that goes from a point through a stack of others, starting at its top.
+pub spec fn pieces_ahead(middles: Middles, from: Int, ahead: [Int]) -> [Link] {
+  to = ahead.last() else return []
+  pieces(middles, (from, to)) + pieces_ahead(middles, to, ahead[..ahead.size - 1])
+}
+
+// The links start at these corners, and each ends where the next starts, or else at `end`.
+pub spec fn is_chain(path: [Link], corners: [Int], end: Int) -> Bool {
+  path.size == corners.size and every i, link in path {
+    link == (corners[i], if i + 1 == corners.size { end } else { corners[i + 1] })
+  }
+}
