@@ -11,7 +11,8 @@ import ./src/solver { solve }
 import ./src/targets { check_values, is_in_proportion, target_areas, total_error, unvalued_names }
 import ./src/terms/area { twice_enclosed }
 import ./src/terms/drawing { shows }
-import ./src/warp { final_borders }
+import ./src/terms/sharing { keeps_shared_borders, shared_borders_are_kept }
+import ./src/warp { final_borders, stages_of }
 
 pub type Point = shapes.Point
 pub type Frame = shapes.Frame
@@ -141,6 +142,15 @@ pub fn resize(regions: [Region], frame: Frame, options: Options = Options {}) ->
       }
   }
 
+  // Regions that shared a border still share exactly the same points along it.
+  claim if succeeds {
+    keeps_shared_borders(
+      joined(regions, frame, options),
+      stages_of(result.warp),
+      final_borders(result.warp),
+    )
+  }
+
   grid = Grid(frame)
   missing = check_values(regions, options.on_missing)
   borders = joined(regions, frame, options)
@@ -160,8 +170,10 @@ pub fn resize(regions: [Region], frame: Frame, options: Options = Options {}) ->
     max_steps: options.max_steps,
   }
 
+  spec start = borders
   (progress, ending) = solve(borders, goals, limits)
   if not progress.borders.is_right_way_round() { panic("no step turns a ring inside out") }
+  proof shared_borders_are_kept(start, progress.stages, progress.borders)
 
   areas = progress.borders.areas()
   polygons = progress.borders.polygons(grid)

@@ -6,7 +6,10 @@ import ./nearby { PointTree }
 import ./shapes { Frame, Point, Polygon, Problem, Region }
 import ./terms/area { places, shoelace, twice_bounded, twice_enclosed }
 import ./terms/drawing { Loop, drawn, loops, shows }
-import ./terms/links { Link, Middles, is_ascending, is_chain, links, pieces_ahead, split_path }
+import ./terms/links {
+  Link, Middles, is_ascending, is_chain, links, pieces_ahead, renumbered, split_path,
+}
+import ./terms/rounds { is_same_but_for_corners }
 
 pub data Ring {
   region: Int,
@@ -100,7 +103,7 @@ fn Borders.add_junctions(edit self, reach: F64) {
 
 // Splits each edge at its middle, if it has one, and then its two parts in the same way.
 pub fn Ring.subdivide(edit self, middles: Middles) {
-  claim self == Ring { ..old self, corners: @corners }
+  claim is_same_but_for_corners(old self, self)
   claim if is_ascending(middles) { links(self) == split_path(middles, links(old self)) }
 
   var corners = List<Int>(), ahead = List<Int>()
@@ -194,18 +197,29 @@ pub fn Borders.is_right_way_round(self) -> Bool {
 }
 
 // Forgets the points that no ring uses, such as those that a mesh added between the borders.
-pub fn Borders.drop_unused_points(edit self) {
-  var kept = List<GridPoint>(), new_index = List<Int?>.filled(@points.size, none)
-  for edit ring in @rings {
-    for edit corner in ring.corners {
-      index = new_index[corner] else kept.size
-      if index == kept.size { kept.push(@points[corner]) }
-      new_index[corner] = index
-      corner = index
+// Returns each point's new number.
+pub fn Borders.drop_unused_points(edit self) -> ProofOnly<List<Int?>> {
+  claim @region_count == old @region_count and @rings.size == (old @rings).size
+  claim every i, ring in old @rings {
+    is_same_but_for_corners(ring, @rings[i])
+      and @rings[i].corners == ring.corners.map(corner => renumbered(result, corner))
+  }
+
+  var kept = List<GridPoint>(), numbers = List<Int?>.filled(@points.size, none)
+  for ring in @rings {
+    for corner in ring.corners {
+      if numbers[corner] is not none { continue }
+      numbers[corner] = kept.size
+      kept.push(@points[corner])
     }
   }
 
   @points = kept
+  for edit ring in @rings {
+    ring.corners = ring.corners.map(corner => numbers[corner] else panic("it was just numbered"))
+  }
+
+  proof_only(numbers)
 }
 
 // Returns each region's polygons, in the caller's coordinates.

@@ -119,6 +119,14 @@ fn Mesh.insert(edit self, point: Int, triangle: Int) {
 // Adds a point at some share of the way along a side, and returns its index. That place may be
 // between grid points, so this returns none if the nearest one would fold a very thin triangle.
 pub fn Mesh.split(edit self, side: Int, share: F64) -> Int? {
+  claim if result is some(point) {
+    point == (old @points).size
+      and @points == old @points + [@points[point]]
+      and max((old self).from(side), (old self).to(side)) < point
+  } else {
+    @points == old @points
+  }
+
   (a, b) = (@points[@from(side)], @points[@to(side)])
   place = try a.moved(a.to(b).scale(share))
   if not @can_halve(side, place) { return none }

@@ -10,7 +10,7 @@ fn growth(regions: [Region], shares: [F64]) -> List<F64> {
   grid = Grid(page)
   var borders = join(regions, page, grid, 1000.0)
   var mesh = triangulate(borders, grid.corner)
-  spacings = refine(edit mesh, edit borders, 1.0 / grid.cell)
+  (spacings, _) = refine(edit mesh, edit borders, 1.0 / grid.cell)
 
   before = borders.areas()
   wanted = List.filled_by(before.size, i => before[i] * shares[i])

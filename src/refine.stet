@@ -3,7 +3,8 @@
 import ./borders { Borders, Ring }
 import ./grid { GridPoint, is_obtuse, turn }
 import ./mesh { Mesh, next, previous }
-import ./terms/links { Middles }
+import ./terms/links { Middles, is_ascending, links, split_path }
+import ./terms/rounds { is_same_but_for_corners }
 
 // However small a ring is, edges at its corners should be about this share of its width.
 const ring_spacing = 0.125
@@ -19,8 +20,19 @@ const finest_spacing = 65536.0
 
 // Splits each edge that's longer than `longest`, or is long for a ring near it. Afterward the
 // borders have the mesh's points, and run through those that were added along them.
-// Returns the length that it aimed for at each point.
-pub fn refine(edit mesh: Mesh, edit borders: Borders, longest: F64) -> List<F64> {
+// Returns the length that it aimed for at each point, and where it split the borders.
+pub fn refine(
+  edit mesh: Mesh,
+  edit borders: Borders,
+  longest: F64,
+) -> (List<F64>, ProofOnly<Middles>) {
+  claim borders.region_count == old borders.region_count
+    and borders.rings.size == (old borders.rings).size
+  claim every i, ring in old borders.rings {
+    is_same_but_for_corners(ring, borders.rings[i])
+      and links(borders.rings[i]) == split_path(result.1, links(ring))
+  }
+
   var spacings = List.filled(mesh.points.size, longest)
   for ring in borders.rings {
     if ring.twice_signed_area(borders.points) == 0 { continue }
@@ -33,7 +45,7 @@ pub fn refine(edit mesh: Mesh, edit borders: Borders, longest: F64) -> List<F64>
 
   borders.points = mesh.points
   for edit ring in borders.rings { ring.subdivide(middles) }
-  spacings
+  (spacings, proof_only(middles))
 }
 
 // Makes one pass over the mesh, and says whether it split anything. `spacings` has the length that
@@ -44,6 +56,9 @@ fn split_long_edges(
   edit middles: Middles,
   longest: F64,
 ) -> Bool {
+  proved require is_ascending(middles)
+  claim is_ascending(middles)
+
   points_before = mesh.points.size
   for side in 0..mesh.side_count() {
     (from, to) = (mesh.from(side), mesh.to(side))

@@ -13,7 +13,7 @@ fn refined(regions: [Region]) -> (Mesh, List<List<Point>>) {
   _ = refine(edit mesh, edit borders, 1.0 / grid.cell)
   expect_tiling(mesh, grid.corner)
 
-  borders.drop_unused_points()
+  _ = borders.drop_unused_points()
   expect borders.points.size == Set.of(borders.rings.flat_map(ring => ring.corners)).size
   (mesh, borders.polygons(grid).map(polygons => polygons[0].outline))
 }

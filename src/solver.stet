@@ -12,6 +12,8 @@ import ./pressure { push, rubber_sheet }
 import ./refine { refine }
 import ./step { Rules, is_unfolded, take_step }
 import ./targets { total_error }
+import ./terms/rounds { Redrawing, Round, is_round, leads_to, redraws, renumbered_link }
+import ./terms/links { links }
 import ./warp { Stage }
 
 // A round ends once some triangle's area has changed by this factor.
@@ -35,6 +37,7 @@ pub spec fn is_history(errors: [F64], borders: Borders, goals: Goals) -> Bool {
 
 pub fn solve(take borders: Borders, goals: Goals, limits: Limits) -> (Progress, Ending) {
   claim is_history(result.0.errors, result.0.borders, goals)
+  claim leads_to(borders, result.0.stages, result.0.borders)
   claim result.0.errors.size <= limits.max_steps + 1
   claim identical(result.0.errors[0], total_error(borders.areas(), goals.targets))
   claim if result.1 == :out_of_steps { result.0.errors.size == limits.max_steps + 1 }
@@ -43,6 +46,8 @@ pub fn solve(take borders: Borders, goals: Goals, limits: Limits) -> (Progress, 
   error = total_error(borders.areas(), goals.targets)
   var progress = Progress { borders, errors: [error], stages: [] }
   while not goals.are_met(progress.borders.areas()) {
+    invariant leads_to(old borders, progress.stages, progress.borders)
+
     if progress.errors.size > limits.max_steps { return (progress, :out_of_steps) }
     if not progress.run_round(goals, limits) { return (progress, :stalled) }
   }
@@ -55,17 +60,24 @@ fn Progress.run_round(edit self, goals: Goals, limits: Limits) -> Bool {
   proved require is_history(@errors, @borders, goals) and @errors.size <= limits.max_steps
   claim is_history(@errors, @borders, goals) and @errors.size <= limits.max_steps + 1
   claim identical(@errors[0], (old @errors)[0])
-  claim if not result { identical(@borders, old @borders) }
+  claim if not result {
+    identical(@borders, old @borders) and identical(@stages, old @stages)
+  }
+
+  claim if result {
+    @stages.last() is some(stage)
+      and identical(@stages, old @stages + [stage])
+      and is_round(old @borders, stage, @borders)
+  }
 
   var borders = copy @borders
-  borders.drop_unused_points()
-  var mesh = triangulate(borders, limits.corner) catch _ { panic("no step makes borders cross") }
-  spacings = refine(edit mesh, edit borders, limits.longest_edge)
-
+  (mesh, spacings, redrawing) = remesh(edit borders, limits)
   sheet = rubber_sheet(mesh, spacings, limits.corner)
   rules = Rules { mesh, corner: limits.corner, targets: goals.targets }
   errors_before = @errors.size
+  spec rings = borders.rings
   loop {
+    invariant borders.rings == rings
     invariant errors_before <= @errors.size <= limits.max_steps
     invariant if @errors.size == errors_before {
       identical(@errors, old @errors)
@@ -83,9 +95,26 @@ fn Progress.run_round(edit self, goals: Goals, limits: Limits) -> Bool {
   }
 
   if @errors.size == errors_before { return false }
-  @stages.push(Stage(mesh, borders.points))
+  spec round = Round { before: @borders, redrawing, after: borders }
+  @stages.push(Stage(mesh, borders.points, proof_only(round)))
   @borders = borders
   true
+}
+
+// Lays the borders into a new mesh, and refines both. Returns the spacing at each point as well.
+fn remesh(edit borders: Borders, limits: Limits) -> (Mesh, List<F64>, ProofOnly<Redrawing>) {
+  claim borders.region_count == old borders.region_count
+  claim redraws(result.2, old borders.rings, borders.rings)
+
+  numbers = borders.drop_unused_points()
+  spec renamed = borders.rings
+  var mesh = triangulate(borders, limits.corner) catch _ { panic("no step makes borders cross") }
+  (spacings, middles) = refine(edit mesh, edit borders, limits.longest_edge)
+  prove every i, ring in old borders.rings {
+    links(renamed[i]) == links(ring).map(link => renumbered_link(numbers, link))
+  }
+
+  (mesh, spacings, proof_only(Redrawing { numbers, middles }))
 }
 
 fn is_strained(mesh: Mesh, points: [GridPoint]) -> Bool {

@@ -5,27 +5,34 @@ import ./grid { Grid, GridPoint, turn, weighted_mean }
 import ./mesh { Mesh }
 import ./shapes { Frame, Point }
 import ./step { is_unfolded }
+import ./terms/rounds { Round }
 
 // One triangle in this many is kept as a place to start a walk from.
 const landmark_spacing = 8
 
 // One round of steps, which took the mesh's points to `moved`, and each triangle evenly with them.
 // The landmarks are triangles, sorted by place.
-pub type Stage { mesh: Mesh, moved: List<GridPoint>, landmarks: List<Int> }
+pub type Stage {
+  mesh: Mesh,
+  moved: List<GridPoint>,
+  landmarks: List<Int>,
+  pub readonly round: ProofOnly<Round>,
+}
   claim is_unfolded(@mesh, @moved)
 
 pub type Warp { frame: Frame, grid: Grid, stages: List<Stage>, finish: ProofOnly<Borders> }
 
-// The borders as they ended up. This isn't a method, since a Warp's methods are the caller's too.
+// These aren't methods, since a Warp's methods are the caller's too.
 pub spec fn final_borders(warp: Warp) -> Borders { warp.finish }
+pub spec fn stages_of(warp: Warp) -> [Stage] { warp.stages }
 
-pub fn Stage.new(take mesh: Mesh, take moved: List<GridPoint>) -> Stage {
+pub fn Stage.new(take mesh: Mesh, take moved: List<GridPoint>, round: ProofOnly<Round>) -> Stage {
   proved require is_unfolded(mesh, moved)
 
   count = mesh.triangle_count().ceil_div(landmark_spacing)
   var landmarks = List.filled_by(count, i => i * landmark_spacing)
   landmarks.sort_by_int(triangle => place(mesh, triangle))
-  Stage { mesh, moved, landmarks }
+  Stage { mesh, moved, landmarks, round }
 }
 
 fn place(mesh: Mesh, triangle: Int) -> Int { mesh.points[mesh.from(3 * triangle)].z_order() }

@@ -20,6 +20,11 @@ pub spec fn ordered(link: Link) -> Link { (min(link.0, link.1), max(link.0, link
 // The same links, as the region on their other side has them.
 pub spec fn backward(path: [Link]) -> [Link] { path.reversed().map(link => (link.1, link.0)) }
 
+// A point's new number, after the unused points have been dropped.
+pub spec fn renumbered(numbers: [Int?], point: Int) -> Int {
+  if 0 <= point < numbers.size and numbers[point] is some(number) { number } else { -1 }
+}
+
 // Each middle was added after the ends of its edge.
 pub spec fn is_ascending(middles: Middles) -> Bool {
   every link, middle in middles { max(link.0, link.1) < middle }
