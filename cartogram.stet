@@ -3,6 +3,7 @@
 pub module
 
 import ./src/borders { Borders, join }
+import ./src/crossings { is_free_of_crossings }
 import ./src/grid { Grid }
 import ./src/layout { check_layout }
 import ./src/pace { Goals }
@@ -10,6 +11,7 @@ import ./src/shapes
 import ./src/solver { solve }
 import ./src/targets { check_values, is_in_proportion, target_areas, total_error, unvalued_names }
 import ./src/terms/area { twice_enclosed }
+import ./src/terms/contact { has_no_crossing }
 import ./src/terms/drawing { shows }
 import ./src/terms/sharing { keeps_shared_borders, shared_borders_are_kept }
 import ./src/warp { final_borders, stages_of }
@@ -151,6 +153,9 @@ pub fn resize(regions: [Region], frame: Frame, options: Options = Options {}) ->
     )
   }
 
+  // No borders cross. That's checked on every call.
+  claim if succeeds { has_no_crossing(final_borders(result.warp)) }
+
   grid = Grid(frame)
   missing = check_values(regions, options.on_missing)
   borders = joined(regions, frame, options)
@@ -173,6 +178,7 @@ pub fn resize(regions: [Region], frame: Frame, options: Options = Options {}) ->
   spec start = borders
   (progress, ending) = solve(borders, goals, limits)
   if not progress.borders.is_right_way_round() { panic("no step turns a ring inside out") }
+  if not is_free_of_crossings(progress.borders) { panic("no step makes borders cross") }
   proof shared_borders_are_kept(start, progress.stages, progress.borders)
 
   areas = progress.borders.areas()
