@@ -13,6 +13,7 @@ import ./src/targets { check_values, is_in_proportion, target_areas, total_error
 import ./src/terms/area { twice_enclosed }
 import ./src/terms/contact { has_no_crossing }
 import ./src/terms/drawing { shows }
+import ./src/terms/neighbors { has_no_new_neighbors, no_new_neighbors_appear }
 import ./src/terms/sharing { keeps_shared_borders, shared_borders_are_kept }
 import ./src/warp { final_borders, stages_of }
 
@@ -156,6 +157,11 @@ pub fn resize(regions: [Region], frame: Frame, options: Options = Options {}) ->
   // No borders cross. That's checked on every call.
   claim if succeeds { has_no_crossing(final_borders(result.warp)) }
 
+  // Regions touch just where they did, so no new neighbors appear.
+  claim if succeeds {
+    has_no_new_neighbors(joined(regions, frame, options), final_borders(result.warp))
+  }
+
   grid = Grid(frame)
   missing = check_values(regions, options.on_missing)
   borders = joined(regions, frame, options)
@@ -179,6 +185,7 @@ pub fn resize(regions: [Region], frame: Frame, options: Options = Options {}) ->
   (progress, ending) = solve(borders, goals, limits)
   if not progress.borders.is_right_way_round() { panic("no step turns a ring inside out") }
   if not is_free_of_crossings(progress.borders) { panic("no step makes borders cross") }
+  proof no_new_neighbors_appear(start, progress.stages, progress.borders)
   proof shared_borders_are_kept(start, progress.stages, progress.borders)
 
   areas = progress.borders.areas()

@@ -7,7 +7,7 @@ import ./shapes { Frame, Point, Polygon, Problem, Region }
 import ./terms/area { places, shoelace, twice_bounded, twice_enclosed }
 import ./terms/drawing { Loop, drawn, loops, shows }
 import ./terms/links {
-  Link, Middles, is_ascending, is_chain, links, pieces_ahead, renumbered, split_path,
+  Link, Middles, are_distinct, is_ascending, is_chain, links, pieces_ahead, renumbered, split_path,
 }
 import ./terms/rounds { is_same_but_for_corners }
 
@@ -205,9 +205,18 @@ pub fn Borders.drop_unused_points(edit self) -> ProofOnly<List<Int?>> {
       and @rings[i].corners == ring.corners.map(corner => renumbered(result, corner))
   }
 
+  claim are_distinct(result, @points.size)
+  claim every ring in old @rings {
+    every corner in ring.corners { renumbered(result, corner) >= 0 }
+  }
+
   var kept = List<GridPoint>(), numbers = List<Int?>.filled(@points.size, none)
   for ring in @rings {
+    invariant are_distinct(numbers, kept.size)
+
     for corner in ring.corners {
+      invariant are_distinct(numbers, kept.size)
+
       if numbers[corner] is not none { continue }
       numbers[corner] = kept.size
       kept.push(@points[corner])

@@ -11,6 +11,8 @@ data Clash { one: Int, other: Int, near: GridPoint }
 
 // Returns a mesh that has every border as an edge. The borders' points keep their indexes.
 pub fn triangulate(borders: Borders, corner: GridPoint) -> Mesh fails Crossing {
+  claim if succeeds { borders.points.is_prefix_of(result.points) }
+
   var mesh = Mesh(borders.points, corner)
   for ring in borders.rings {
     for (from, to) in ring.edges() { mesh.add_border(from, to) }

@@ -18,6 +18,8 @@ pub type Mesh {
 
 // Covers the frame from (0, 0) to `corner`. The points have to be distinct and keep their indexes.
 pub fn Mesh.new(points: [GridPoint], corner: GridPoint) -> Mesh {
+  claim points.is_prefix_of(result.points)
+
   var all = copy points
   frame = [
     GridPoint { x: 0, y: 0 },

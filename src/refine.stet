@@ -3,7 +3,7 @@
 import ./borders { Borders, Ring }
 import ./grid { GridPoint, is_obtuse, turn }
 import ./mesh { Mesh, next, previous }
-import ./terms/links { Middles, is_ascending, links, split_path }
+import ./terms/links { Middles, are_new, links, split_path }
 import ./terms/rounds { is_same_but_for_corners }
 
 // However small a ring is, edges at its corners should be about this share of its width.
@@ -33,6 +33,8 @@ pub fn refine(
       and links(borders.rings[i]) == split_path(result.1, links(ring))
   }
 
+  claim are_new(result.1, (old mesh.points).size)
+
   var spacings = List.filled(mesh.points.size, longest)
   for ring in borders.rings {
     if ring.twice_signed_area(borders.points) == 0 { continue }
@@ -41,11 +43,17 @@ pub fn refine(
   }
 
   var middles = Middles()
-  while split_long_edges(edit mesh, edit spacings, edit middles, longest) {}
+  while split_long_edges(edit mesh, edit spacings, edit middles, longest) {
+    invariant are_added(middles, (old mesh.points).size, mesh.points.size)
+  }
 
   borders.points = mesh.points
   for edit ring in borders.rings { ring.subdivide(middles) }
   (spacings, proof_only(middles))
+}
+
+spec fn are_added(middles: Middles, first: Int, end: Int) -> Bool {
+  are_new(middles, first) and first <= end and every _, middle in middles { middle < end }
 }
 
 // Makes one pass over the mesh, and says whether it split anything. `spacings` has the length that
@@ -56,11 +64,21 @@ fn split_long_edges(
   edit middles: Middles,
   longest: F64,
 ) -> Bool {
-  proved require is_ascending(middles)
-  claim is_ascending(middles)
+  claim mesh.points.size >= (old mesh.points).size
+  claim every first: Int {
+    if are_added(old middles, first, (old mesh.points).size) {
+      are_added(middles, first, mesh.points.size)
+    }
+  }
 
   points_before = mesh.points.size
   for side in 0..mesh.side_count() {
+    invariant every first: Int {
+      if are_added(old middles, first, points_before) {
+        are_added(middles, first, mesh.points.size)
+      }
+    }
+
     (from, to) = (mesh.from(side), mesh.to(side))
     length = mesh.length(side)
     spacings[to] = min(spacings[to], spacings[from] + grading * length)

@@ -109,12 +109,13 @@ fn remesh(edit borders: Borders, limits: Limits) -> (Mesh, List<F64>, ProofOnly<
   numbers = borders.drop_unused_points()
   spec renamed = borders.rings
   var mesh = triangulate(borders, limits.corner) catch _ { panic("no step makes borders cross") }
+  spec first_middle = mesh.points.size
   (spacings, middles) = refine(edit mesh, edit borders, limits.longest_edge)
   prove every i, ring in old borders.rings {
     links(renamed[i]) == links(ring).map(link => renumbered_link(numbers, link))
   }
 
-  (mesh, spacings, proof_only(Redrawing { numbers, middles }))
+  (mesh, spacings, proof_only(Redrawing { numbers, middles, first_middle }))
 }
 
 fn is_strained(mesh: Mesh, points: [GridPoint]) -> Bool {

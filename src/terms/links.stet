@@ -30,9 +30,30 @@ pub spec fn is_ascending(middles: Middles) -> Bool {
   every link, middle in middles { max(link.0, link.1) < middle }
 }
 
+// Each middle is a point of its own, whose index is at least `first`.
+pub spec fn are_new(middles: Middles, first: Int) -> Bool {
+  is_ascending(middles) and every link, middle in middles {
+    first <= middle and every other, its_middle in middles {
+      if its_middle == middle { other == link }
+    }
+  }
+}
+
+// No two points have the same number, and each is below `end`.
+pub spec fn are_distinct(numbers: [Int?], end: Int) -> Bool {
+  every i, number in numbers {
+    if number is some(it) {
+      0 <= it < end and every j, other in numbers {
+        if other == number { j == i }
+      }
+    }
+  }
+}
+
 // The links that one becomes when it's split, and its parts are split in turn.
 pub spec fn pieces(middles: Middles, link: Link) -> [Link] {
   decreases Int.max_value() - max(link.0, link.1)
+  claim result.size > 0 and result[0].0 == link.0 and result[result.size - 1].1 == link.1
 
   if middles.get(ordered(link)) is some(middle) and max(link.0, link.1) < middle {
     pieces(middles, (link.0, middle)) + pieces(middles, (middle, link.1))

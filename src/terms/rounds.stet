@@ -2,13 +2,25 @@
 
 import ../borders { Borders, Ring }
 import ../warp { Stage }
-import ./links { Link, Middles, links, pieces, renumbered }
+import ./links { Link, Middles, are_distinct, are_new, links, pieces, renumbered }
 
 // A round redraws the rings, and then takes steps that move their points.
 pub data Round { before: Borders, redrawing: Redrawing, after: Borders }
 
 // The points that are still in use get new numbers, and then some edges are split.
-pub data Redrawing { numbers: List<Int?>, middles: Middles }
+pub data Redrawing { numbers: List<Int?>, middles: Middles, first_middle: Int }
+
+// It gives no two points the same index.
+pub spec fn is_one_to_one(redrawing: Redrawing) -> Bool {
+  are_distinct(redrawing.numbers, redrawing.first_middle)
+    and are_new(redrawing.middles, redrawing.first_middle)
+}
+
+pub spec fn is_numbered(numbers: [Int?], path: [Link]) -> Bool {
+  every link in path {
+    renumbered(numbers, link.0) >= 0 and renumbered(numbers, link.1) >= 0
+  }
+}
 
 pub spec fn renumbered_link(numbers: [Int?], link: Link) -> Link {
   (renumbered(numbers, link.0), renumbered(numbers, link.1))
@@ -25,8 +37,10 @@ pub spec fn is_same_but_for_corners(before: Ring, after: Ring) -> Bool {
 
 // Each ring is redrawn link by link, and nothing else is done to it.
 pub spec fn redraws(redrawing: Redrawing, before: [Ring], after: [Ring]) -> Bool {
-  after.size == before.size and every i, ring in before {
-    is_same_but_for_corners(ring, after[i]) and links(after[i]) == redrawn(redrawing, links(ring))
+  is_one_to_one(redrawing) and after.size == before.size and every i, ring in before {
+    is_same_but_for_corners(ring, after[i])
+      and is_numbered(redrawing.numbers, links(ring))
+      and links(after[i]) == redrawn(redrawing, links(ring))
   }
 }
 
