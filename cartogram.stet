@@ -13,7 +13,9 @@ import ./src/targets { check_values, is_in_proportion, target_areas, total_error
 import ./src/terms/area { twice_enclosed }
 import ./src/terms/contact { has_no_crossing }
 import ./src/terms/drawing { shows }
+import ./src/terms/frame { keeps_to_frame, moves_safely, the_frame_is_kept }
 import ./src/terms/neighbors { has_no_new_neighbors, no_new_neighbors_appear }
+import ./src/terms/rounds { leads_to }
 import ./src/terms/sharing { keeps_shared_borders, shared_borders_are_kept }
 import ./src/warp { final_borders, stages_of }
 
@@ -162,6 +164,19 @@ pub fn resize(regions: [Region], frame: Frame, options: Options = Options {}) ->
     has_no_new_neighbors(joined(regions, frame, options), final_borders(result.warp))
   }
 
+  // The borders moved only with the warp's triangles, none of which turned over.
+  claim if succeeds {
+    stages = stages_of(result.warp)
+    leads_to(joined(regions, frame, options), stages, final_borders(result.warp))
+      and every stage in stages { moves_safely(stage, Grid(frame).corner) }
+  }
+
+  // Nothing leaves the frame, and what was on one of its sides still is.
+  claim if succeeds {
+    (start, finish) = (joined(regions, frame, options), final_borders(result.warp))
+    keeps_to_frame(start, stages_of(result.warp), finish, Grid(frame).corner)
+  }
+
   grid = Grid(frame)
   missing = check_values(regions, options.on_missing)
   borders = joined(regions, frame, options)
@@ -186,6 +201,7 @@ pub fn resize(regions: [Region], frame: Frame, options: Options = Options {}) ->
   if not progress.borders.is_right_way_round() { panic("no step turns a ring inside out") }
   if not is_free_of_crossings(progress.borders) { panic("no step makes borders cross") }
   proof no_new_neighbors_appear(start, progress.stages, progress.borders)
+  proof the_frame_is_kept(start, progress.stages, progress.borders, grid.corner)
   proof shared_borders_are_kept(start, progress.stages, progress.borders)
 
   areas = progress.borders.areas()

@@ -6,6 +6,7 @@ import ./nearby { PointTree }
 import ./shapes { Frame, Point, Polygon, Problem, Region }
 import ./terms/area { places, shoelace, twice_bounded, twice_enclosed }
 import ./terms/drawing { Loop, drawn, loops, shows }
+import ./terms/frame { is_in_frame, keeps_places }
 import ./terms/links {
   Link, Middles, are_distinct, is_ascending, is_chain, links, pieces_ahead, renumbered, split_path,
 }
@@ -24,6 +25,8 @@ pub data Borders { points: List<GridPoint>, rings: List<Ring>, region_count: Siz
 
 // Joins the regions wherever they're within `reach` of each other, which is measured in cells.
 pub fn join(regions: [Region], frame: Frame, grid: Grid, reach: F64) -> Borders fails Problem {
+  claim if succeeds { is_in_frame(result.points, grid.corner) }
+
   var borders = Borders { points: [], rings: [], region_count: regions.size }
   for index, region in regions {
     for polygon in region.polygons {
@@ -60,6 +63,8 @@ fn snap_to_ends(at: Int, end: Int, reach: F64) -> Int {
 
 // Replaces each cluster of points with the first of them.
 fn Borders.merge_points(edit self, reach: F64) {
+  claim every point in @points { (old @points).has(point) }
+
   tree = PointTree(@points)
   var kept = List<GridPoint>(), merged = List<Int?>.filled(@points.size, none)
   for index, point in @points {
@@ -205,17 +210,17 @@ pub fn Borders.drop_unused_points(edit self) -> ProofOnly<List<Int?>> {
       and @rings[i].corners == ring.corners.map(corner => renumbered(result, corner))
   }
 
-  claim are_distinct(result, @points.size)
+  claim are_distinct(result, @points.size) and keeps_places(result, old @points, @points)
   claim every ring in old @rings {
     every corner in ring.corners { renumbered(result, corner) >= 0 }
   }
 
   var kept = List<GridPoint>(), numbers = List<Int?>.filled(@points.size, none)
   for ring in @rings {
-    invariant are_distinct(numbers, kept.size)
+    invariant are_distinct(numbers, kept.size) and keeps_places(numbers, @points, kept)
 
     for corner in ring.corners {
-      invariant are_distinct(numbers, kept.size)
+      invariant are_distinct(numbers, kept.size) and keeps_places(numbers, @points, kept)
 
       if numbers[corner] is not none { continue }
       numbers[corner] = kept.size

@@ -80,6 +80,22 @@ pub fn GridPoint.moved(self, offset: Vec2<F64>) -> GridPoint? {
   }
 }
 
+// Returns the grid point that's nearest to some share of the way to another.
+pub fn GridPoint.toward(self, other: GridPoint, share: F64) -> GridPoint? {
+  claim if result is some(point) and other.x == @x { point.x == @x }
+  claim if result is some(point) and other.y == @y { point.y == @y }
+
+  proof stays_put(@x, share)
+  proof stays_put(@y, share)
+  @moved(@to(other).scale(share))
+}
+
+proof fn stays_put(at: Coordinate, share: F64) {
+  claim if (F64(at) + F64(at - at) * share).round().to_int(0, 1 << grid_bits) is some(moved) {
+    moved == at
+  }
+}
+
 pub fn GridPoint.distance(self, other: GridPoint) -> F64 { @to(other).length() }
 
 // Says whether `point` is inside the circle through a counterclockwise triangle. It's false if

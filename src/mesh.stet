@@ -121,16 +121,17 @@ fn Mesh.insert(edit self, point: Int, triangle: Int) {
 // Adds a point at some share of the way along a side, and returns its index. That place may be
 // between grid points, so this returns none if the nearest one would fold a very thin triangle.
 pub fn Mesh.split(edit self, side: Int, share: F64) -> Int? {
+  claim if result is none { @points == old @points }
   claim if result is some(point) {
-    point == (old @points).size
+    (from, to) = ((old self).from(side), (old self).to(side))
+    max(from, to) < point == (old @points).size
       and @points == old @points + [@points[point]]
-      and max((old self).from(side), (old self).to(side)) < point
-  } else {
-    @points == old @points
+      and (if @points[from].x == @points[to].x { @points[point].x == @points[from].x })
+      and (if @points[from].y == @points[to].y { @points[point].y == @points[from].y })
   }
 
   (a, b) = (@points[@from(side)], @points[@to(side)])
-  place = try a.moved(a.to(b).scale(share))
+  place = try a.toward(b, share)
   if not @can_halve(side, place) { return none }
   if @twin(side) is some(twin) and not @can_halve(twin, place) { return none }
 

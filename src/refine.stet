@@ -3,6 +3,7 @@
 import ./borders { Borders, Ring }
 import ./grid { GridPoint, is_obtuse, turn }
 import ./mesh { Mesh, next, previous }
+import ./terms/frame { keeps_lines }
 import ./terms/links { Middles, are_new, links, split_path }
 import ./terms/rounds { is_same_but_for_corners }
 
@@ -33,7 +34,8 @@ pub fn refine(
       and links(borders.rings[i]) == split_path(result.1, links(ring))
   }
 
-  claim are_new(result.1, (old mesh.points).size)
+  claim are_new(result.1, (old mesh.points).size) and keeps_lines(result.1, mesh.points)
+  claim borders.points == mesh.points and (old mesh.points).is_prefix_of(mesh.points)
 
   var spacings = List.filled(mesh.points.size, longest)
   for ring in borders.rings {
@@ -44,7 +46,8 @@ pub fn refine(
 
   var middles = Middles()
   while split_long_edges(edit mesh, edit spacings, edit middles, longest) {
-    invariant are_added(middles, (old mesh.points).size, mesh.points.size)
+    invariant are_added(middles, (old mesh.points).size, mesh.points)
+    invariant (old mesh.points).is_prefix_of(mesh.points)
   }
 
   borders.points = mesh.points
@@ -52,8 +55,8 @@ pub fn refine(
   (spacings, proof_only(middles))
 }
 
-spec fn are_added(middles: Middles, first: Int, end: Int) -> Bool {
-  are_new(middles, first) and first <= end and every _, middle in middles { middle < end }
+spec fn are_added(middles: Middles, first: Int, points: [GridPoint]) -> Bool {
+  are_new(middles, first) and first <= points.size and keeps_lines(middles, points)
 }
 
 // Makes one pass over the mesh, and says whether it split anything. `spacings` has the length that
@@ -64,19 +67,16 @@ fn split_long_edges(
   edit middles: Middles,
   longest: F64,
 ) -> Bool {
-  claim mesh.points.size >= (old mesh.points).size
+  claim (old mesh.points).is_prefix_of(mesh.points)
   claim every first: Int {
-    if are_added(old middles, first, (old mesh.points).size) {
-      are_added(middles, first, mesh.points.size)
-    }
+    if are_added(old middles, first, old mesh.points) { are_added(middles, first, mesh.points) }
   }
 
   points_before = mesh.points.size
   for side in 0..mesh.side_count() {
+    invariant (old mesh.points).is_prefix_of(mesh.points)
     invariant every first: Int {
-      if are_added(old middles, first, points_before) {
-        are_added(middles, first, mesh.points.size)
-      }
+      if are_added(old middles, first, old mesh.points) { are_added(middles, first, mesh.points) }
     }
 
     (from, to) = (mesh.from(side), mesh.to(side))

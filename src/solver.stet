@@ -10,9 +10,10 @@ import ./mesh { Mesh }
 import ./pace { Goals }
 import ./pressure { push, rubber_sheet }
 import ./refine { refine }
-import ./step { Rules, is_unfolded, take_step }
+import ./step { Rules, is_on_same_sides, is_unfolded, take_step }
 import ./targets { total_error }
 import ./terms/rounds { Redrawing, Round, is_round, leads_to, redraws, renumbered_link }
+import ./terms/frame { is_in_frame, keeps_lines, keeps_places, moves_safely }
 import ./terms/links { links }
 import ./warp { Stage }
 
@@ -38,6 +39,7 @@ pub spec fn is_history(errors: [F64], borders: Borders, goals: Goals) -> Bool {
 pub fn solve(take borders: Borders, goals: Goals, limits: Limits) -> (Progress, Ending) {
   claim is_history(result.0.errors, result.0.borders, goals)
   claim leads_to(borders, result.0.stages, result.0.borders)
+  claim every stage in result.0.stages { moves_safely(stage, limits.corner) }
   claim result.0.errors.size <= limits.max_steps + 1
   claim identical(result.0.errors[0], total_error(borders.areas(), goals.targets))
   claim if result.1 == :out_of_steps { result.0.errors.size == limits.max_steps + 1 }
@@ -47,6 +49,7 @@ pub fn solve(take borders: Borders, goals: Goals, limits: Limits) -> (Progress, 
   var progress = Progress { borders, errors: [error], stages: [] }
   while not goals.are_met(progress.borders.areas()) {
     invariant leads_to(old borders, progress.stages, progress.borders)
+    invariant every stage in progress.stages { moves_safely(stage, limits.corner) }
 
     if progress.errors.size > limits.max_steps { return (progress, :out_of_steps) }
     if not progress.run_round(goals, limits) { return (progress, :stalled) }
@@ -68,6 +71,7 @@ fn Progress.run_round(edit self, goals: Goals, limits: Limits) -> Bool {
     @stages.last() is some(stage)
       and identical(@stages, old @stages + [stage])
       and is_round(old @borders, stage, @borders)
+      and moves_safely(stage, limits.corner)
   }
 
   var borders = copy @borders
@@ -78,11 +82,14 @@ fn Progress.run_round(edit self, goals: Goals, limits: Limits) -> Bool {
   spec rings = borders.rings
   loop {
     invariant borders.rings == rings
+      and is_on_same_sides(mesh.points, borders.points, limits.corner)
     invariant errors_before <= @errors.size <= limits.max_steps
     invariant if @errors.size == errors_before {
       identical(@errors, old @errors)
     } else {
-      is_history(@errors, borders, goals) and is_unfolded(mesh, borders.points)
+      is_history(@errors, borders, goals)
+        and is_unfolded(mesh, borders.points)
+        and is_in_frame(borders.points, limits.corner)
     }
 
     moves = push(sheet, borders, goals.wanted_growth(borders.areas()))
@@ -105,6 +112,9 @@ fn Progress.run_round(edit self, goals: Goals, limits: Limits) -> Bool {
 fn remesh(edit borders: Borders, limits: Limits) -> (Mesh, List<F64>, ProofOnly<Redrawing>) {
   claim borders.region_count == old borders.region_count
   claim redraws(result.2, old borders.rings, borders.rings)
+  claim borders.points == result.0.points
+    and keeps_places(result.2.numbers, old borders.points, borders.points)
+  claim keeps_lines(result.2.middles, borders.points)
 
   numbers = borders.drop_unused_points()
   spec renamed = borders.rings

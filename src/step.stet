@@ -6,6 +6,7 @@ import ./grid { GridPoint }
 import ./mesh { Mesh }
 import ./springs { Vector }
 import ./targets { total_error }
+import ./terms/frame { is_in_frame }
 
 // A step is tried at full length, and then at half of that, down to about a millionth.
 const max_halvings = 20
@@ -42,6 +43,7 @@ pub fn take_step(rules: Rules, borders: Borders, moves: [Vector], error: F64) ->
     step.borders.rings == borders.rings
       and is_unfolded(rules.mesh, step.borders.points)
       and is_on_same_sides(borders.points, step.borders.points, rules.corner)
+      and is_in_frame(step.borders.points, rules.corner)
   }
 
   claim if result is some(step) {
@@ -73,7 +75,9 @@ fn move_all(points: [GridPoint], moves: [Vector], share: F64) -> List<GridPoint>
 
 fn keeps_frame(before: [GridPoint], after: [GridPoint], corner: GridPoint) -> Bool {
   require after.size == before.size
-  claim if result { is_on_same_sides(before, after, corner) }
+  claim if result {
+    is_on_same_sides(before, after, corner) and is_in_frame(after, corner)
+  }
 
   for i, point in before {
     if not stays(point.x, after[i].x, corner.x) or not stays(point.y, after[i].y, corner.y) {

@@ -13,8 +13,8 @@ const landmark_spacing = 8
 // One round of steps, which took the mesh's points to `moved`, and each triangle evenly with them.
 // The landmarks are triangles, sorted by place.
 pub type Stage {
-  mesh: Mesh,
-  moved: List<GridPoint>,
+  pub readonly mesh: Mesh,
+  pub readonly moved: List<GridPoint>,
   landmarks: List<Int>,
   pub readonly round: ProofOnly<Round>,
 }

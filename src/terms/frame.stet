@@ -1,0 +1,159 @@
+// What claims mean by saying that the map keeps to its frame, and why rounds keep it there.
+
+import ../borders { Borders }
+import ../grid { GridPoint }
+import ../step { is_on_same_sides, is_unfolded }
+import ../warp { Stage }
+import ./area { place }
+import ./links { Link, Middles, links, ordered, pieces, renumbered }
+import ./rounds { course, is_numbered, leads_to, redrawn, renumbered_link }
+import ./sharing { shared_borders_are_kept }
+
+pub type FrameSide = left | right | bottom | top
+
+pub spec fn is_on(point: GridPoint, side: FrameSide, corner: GridPoint) -> Bool {
+  match side {
+    :left => point.x == 0
+    :right => point.x == corner.x
+    :bottom => point.y == 0
+    :top => point.y == corner.y
+  }
+}
+
+spec fn runs_along(points: [GridPoint], link: Link, side: FrameSide, corner: GridPoint) -> Bool {
+  is_on(place(points, link.0), side, corner) and is_on(place(points, link.1), side, corner)
+}
+
+pub spec fn is_in_frame(points: [GridPoint], corner: GridPoint) -> Bool {
+  every point in points { point.x <= corner.x and point.y <= corner.y }
+}
+
+// Each point that has a new number is in the same place under it.
+pub spec fn keeps_places(numbers: [Int?], before: [GridPoint], after: [GridPoint]) -> Bool {
+  every i, number in numbers {
+    if number is some(it) { 0 <= it < after.size and after[it] == place(before, i) }
+  }
+}
+
+// An upright or level edge is still straight after it's split.
+pub spec fn keeps_lines(middles: Middles, points: [GridPoint]) -> Bool {
+  every link, middle in middles {
+    (a, b, added) = (place(points, link.0), place(points, link.1), place(points, middle))
+    0 <= min(link.0, link.1)
+      and max(link.0, link.1) < middle < points.size
+      and (if a.x == b.x { added.x == a.x })
+      and (if a.y == b.y { added.y == a.y })
+  }
+}
+
+// The stage's mesh starts with the points where the borders had them, and the borders end up with
+// the points where the stage leaves them. That folds no triangle, and keeps to the frame.
+pub spec fn moves_safely(stage: Stage, corner: GridPoint) -> Bool {
+  keeps_places(stage.round.redrawing.numbers, stage.round.before.points, stage.mesh.points)
+    and keeps_lines(stage.round.redrawing.middles, stage.mesh.points)
+    and stage.round.after.points == stage.moved
+    and is_unfolded(stage.mesh, stage.moved)
+    and is_on_same_sides(stage.mesh.points, stage.moved, corner)
+    and is_in_frame(stage.moved, corner)
+}
+
+// No point is outside the frame. A corner is on just the sides that it was on, and an edge that ran
+// along a side still does.
+pub spec fn keeps_to_frame(
+  start: Borders,
+  stages: [Stage],
+  finish: Borders,
+  corner: GridPoint,
+) -> Bool {
+  is_in_frame(finish.points, corner) and every ring in start.rings {
+    every link in links(ring) {
+      every side: FrameSide {
+        keeps_to_side(start.points, link, finish.points, course(stages, link), side, corner)
+      }
+    }
+  }
+}
+
+spec fn keeps_to_side(
+  before: [GridPoint],
+  link: Link,
+  after: [GridPoint],
+  path: [Link],
+  side: FrameSide,
+  corner: GridPoint,
+) -> Bool {
+  path.size > 0
+    and is_on(place(after, path[0].0), side, corner) == is_on(place(before, link.0), side, corner)
+    and if runs_along(before, link, side, corner) {
+      every part in path { runs_along(after, part, side, corner) }
+    }
+}
+
+pub proof fn the_frame_is_kept(
+  start: Borders,
+  stages: [Stage],
+  finish: Borders,
+  corner: GridPoint,
+) {
+  require leads_to(start, stages, finish), is_in_frame(start.points, corner)
+  require every stage in stages { moves_safely(stage, corner) }
+  claim keeps_to_frame(start, stages, finish, corner)
+
+  if stages.last() is some(last) {
+    (earlier, before) = (stages[..stages.size - 1], last.round.before)
+    the_frame_is_kept(start, earlier, before, corner)
+    shared_borders_are_kept(start, earlier, before)
+    prove every i, ring in start.rings {
+      every link in links(ring) {
+        every side: FrameSide {
+          keeps_to_side(start.points, link, finish.points, course(stages, link), side, corner)
+        }
+      }
+    } by {
+      path = course(earlier, link)
+      prove every part in path { links(before.rings[i]).has(part) }
+      prove is_numbered(last.round.redrawing.numbers, path)
+      prove keeps_to_side(start.points, link, before.points, path, side, corner)
+      round_keeps_to_side(last, path, side, corner)
+    }
+  }
+}
+
+proof fn round_keeps_to_side(stage: Stage, path: [Link], side: FrameSide, corner: GridPoint) {
+  spec (before, redrawing) = (stage.round.before.points, stage.round.redrawing)
+  spec new_path = redrawn(redrawing, path)
+
+  require moves_safely(stage, corner), is_numbered(redrawing.numbers, path), path.size > 0
+
+  claim new_path.size > 0
+    and is_on(place(stage.moved, new_path[0].0), side, corner)
+      == is_on(place(before, path[0].0), side, corner)
+  claim if every link in path { runs_along(before, link, side, corner) } {
+    every link in new_path { runs_along(stage.moved, link, side, corner) }
+  }
+
+  first = renumbered_link(redrawing.numbers, path[0])
+  prove path == [path[0]] + path[1..]
+  prove new_path == pieces(redrawing.middles, first) + redrawn(redrawing, path[1..])
+  if path.size > 1 { round_keeps_to_side(stage, path[1..], side, corner) }
+  pieces_keep_to_side(redrawing.middles, stage.mesh.points, first, side, corner)
+}
+
+proof fn pieces_keep_to_side(
+  middles: Middles,
+  points: [GridPoint],
+  link: Link,
+  side: FrameSide,
+  corner: GridPoint,
+) {
+  require keeps_lines(middles, points)
+  decreases Int.max_value() - max(link.0, link.1)
+  claim if runs_along(points, link, side, corner) {
+    every piece in pieces(middles, link) { runs_along(points, piece, side, corner) }
+  }
+
+  if middles.get(ordered(link)) is some(middle) {
+    pieces_keep_to_side(middles, points, (link.0, middle), side, corner)
+    pieces_keep_to_side(middles, points, (middle, link.1), side, corner)
+  }
+}
