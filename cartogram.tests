@@ -45,6 +45,43 @@ test "a missing value is refused, unless the region is to keep its area" {
   expect map.regions[2].area.is_near(4.0, 0.04)
 }
 
+test "regions that all lack a value come back as they were" {
+  regions = pair(none, none)
+  map = resize(regions, page, Options { on_missing: :keep_area })
+  expect map.regions.map(it => it.polygons) == regions.map(it => it.polygons)
+  expect map.missing == ["left", "right"] and map.total_errors == [0.0]
+}
+
+test "regions that share a name keep their own values" {
+  regions = pair(3.0, 1.0) + [region("unknown", "3,6 7,6 7,7 3,7", none)]
+  twins = regions.map(it => Region { ..it, name: "twin" })
+  map = resize(twins, page, Options { ..coarse, on_missing: :keep_area })
+  expect map.missing == ["twin"] and map.regions.map(it => it.target_area) == [6.0, 2.0, 4.0]
+}
+
+test "a gap is closed if it's within `snap`, and otherwise stays open" {
+  regions = [region("a", "0.001,4 5,4 5,6 0.001,6", 3.0), region("b", "5.001,4 7,4 7,6 5.001,6")]
+  (snap, is_closed) = each((0.00009, false), (0.00011, true))
+  map = resize(regions, page, Options { ..coarse, snap })
+  (a, b) = (map.regions[0].polygons[0].outline, map.regions[1].polygons[0].outline)
+  expect map.ending == :within_tolerance
+  expect a.any(point => b.has(point)) == is_closed and (a[0].x == 0.0) == is_closed
+}
+
+test "a ring or a spike with no area is carried along" {
+  regions = [
+    region("a", "3,4 5,4 5,6 3,6 3,5 2,5 3,5 + 1,1 + 8,8 9,9", 9.0),
+    region("b", "5,4 7,4 7,6 5,6"),
+  ]
+
+  map = resize(regions, page, coarse)
+  expect map.ending == :within_tolerance
+  for i, polygon in regions[0].polygons {
+    outline = map.regions[0].polygons[i].outline
+    expect polygon.outline.all(it => map.warp.carry(it) is some(moved) and outline.has(moved))
+  }
+}
+
 test "a region whose value is zero all but vanishes" {
   map = resize(pair(1.0, 0.0), page, coarse)
   expect map.ending == :within_tolerance and map.missing.is_empty()

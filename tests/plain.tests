@@ -101,14 +101,17 @@ pub fn area(polygons: [Polygon]) -> F64 {
   total
 }
 
-fn ring_area(ring: [Point]) -> F64 {
+fn ring_area(ring: [Point]) -> F64 { signed_area(ring).abs() }
+
+// The result is negative if the ring runs clockwise.
+pub fn signed_area(ring: [Point]) -> F64 {
   var twice: i128 = 0
   for i, a in ring {
     b = ring[(i + 1) % ring.size]
     twice += whole(a.x) * whole(b.y) - whole(b.x) * whole(a.y)
   }
 
-  F64(twice.abs()).ldexp(-101)
+  F64(twice).ldexp(-101)
 }
 
 test "edges cut each other if they cross, or one ends along the other" {

@@ -2,7 +2,7 @@
 
 import cartogram { Cartogram, Options, Point, Polygon }
 import ./atlases { Atlas, atlas, atlas_frame }
-import ./plain { area, edges, has_cut, holds }
+import ./plain { area, edges, has_cut, holds, signed_area }
 
 // A point's exact bits, which can be a key.
 type Place = (u64, u64)
@@ -27,6 +27,7 @@ fn expect_sound(given: Atlas, map: Cartogram) {
   expect all.all(edge => atlas_frame.has(edge.a) and atlas_frame.has(edge.b))
 
   expect_same_borders(given, map)
+  expect_same_rings(given, map)
   expect_true_report(given, map)
   expect_towns_stay(given, map)
 }
@@ -74,6 +75,19 @@ fn run_through(polygons: [Polygon], waypoints: [Point], corners: Set<Place>) -> 
   }
 
   panic("a region lost one of its borders")
+}
+
+// Each ring keeps its direction, its starting corner and whether it repeats its first point.
+fn expect_same_rings(given: Atlas, map: Cartogram) {
+  for i, region in given.regions {
+    (before, after) = (rings(region.polygons), rings(map.regions[i].polygons))
+    expect after.size == before.size
+    for j, ring in after {
+      expect ring[0] == carry(map, before[j][0])
+      expect (ring.first() == ring.last()) == (before[j].first() == before[j].last())
+      expect signed_area(ring) * signed_area(before[j]) > 0.0
+    }
+  }
 }
 
 // These odd offsets keep the points off every border.
