@@ -159,7 +159,7 @@ pub fn resize(regions: [Region], frame: Frame, options: Options = Options {}) ->
   // No borders cross. That's checked on every call.
   claim if succeeds { has_no_crossing(final_borders(result.warp)) }
 
-  // Regions touch just where they did, so no new neighbors appear.
+  // Regions touch only if they did before, so no new neighbors appear.
   claim if succeeds {
     has_no_new_neighbors(joined(regions, frame, options), final_borders(result.warp))
   }
@@ -175,6 +175,13 @@ pub fn resize(regions: [Region], frame: Frame, options: Options = Options {}) ->
   claim if succeeds {
     (start, finish) = (joined(regions, frame, options), final_borders(result.warp))
     keeps_to_frame(start, stages_of(result.warp), finish, Grid(frame).corner)
+  }
+
+  // The warp carries just the points of the frame that was given.
+  claim if succeeds {
+    every point: Point {
+      if result.warp.carry(point) returns moved { (moved is none) == not frame.has(point) }
+    }
   }
 
   grid = Grid(frame)

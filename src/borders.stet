@@ -25,7 +25,7 @@ pub data Borders { points: List<GridPoint>, rings: List<Ring>, region_count: Siz
 
 // Joins the regions wherever they're within `reach` of each other, which is measured in cells.
 pub fn join(regions: [Region], frame: Frame, grid: Grid, reach: F64) -> Borders fails Problem {
-  claim if succeeds { is_in_frame(result.points, grid.corner) }
+  claim if succeeds { is_in_frame(result.points, grid.corner) } else { fails :outside_frame(_, _) }
 
   var borders = Borders { points: [], rings: [], region_count: regions.size }
   for index, region in regions {

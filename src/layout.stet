@@ -23,6 +23,8 @@ pub fn triangulate(borders: Borders, corner: GridPoint) -> Mesh fails Crossing {
 }
 
 pub fn check_layout(borders: Borders, regions: [Region], grid: Grid) fails Problem {
+  claim succeeds or fails :tangled(_, _) or fails :overlap(_, _, _) or fails :no_area(_)
+
   {
     find_clash(borders, grid.corner)
 
