@@ -167,6 +167,7 @@ pub fn Ring.twice_signed_area(self, points: [GridPoint]) -> i128 {
 // Returns each region's area in cells.
 pub fn Borders.areas(self) -> List<F64> {
   claim result.size == @region_count
+  claim every region, area in result { identical(area, F64(@twice_areas()[region]) / 2.0) }
 
   @twice_areas().map(area => F64(area) / 2.0)
 }

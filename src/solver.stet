@@ -12,7 +12,9 @@ import ./pressure { push, rubber_sheet }
 import ./refine { refine }
 import ./step { Rules, is_on_same_sides, is_unfolded, take_step }
 import ./targets { total_error }
-import ./terms/rounds { Redrawing, Round, is_round, leads_to, redraws, renumbered_link }
+import ./terms/rounds {
+  Redrawing, Round, is_numbered, is_round, leads_to, redrawing_has_two_parts, redrawn, redraws,
+}
 import ./terms/frame { is_in_frame, keeps_lines, keeps_places, moves_safely }
 import ./terms/links { links }
 import ./warp { Stage }
@@ -121,11 +123,14 @@ fn remesh(edit borders: Borders, limits: Limits) -> (Mesh, List<F64>, ProofOnly<
   var mesh = triangulate(borders, limits.corner) catch _ { panic("no step makes borders cross") }
   spec first_middle = mesh.points.size
   (spacings, middles) = refine(edit mesh, edit borders, limits.longest_edge)
+  spec redrawing = Redrawing { numbers, middles, first_middle }
   prove every i, ring in old borders.rings {
-    links(renamed[i]) == links(ring).map(link => renumbered_link(numbers, link))
+    is_numbered(numbers, links(ring)) and links(borders.rings[i]) == redrawn(redrawing, links(ring))
+  } by {
+    redrawing_has_two_parts(redrawing, ring, renamed[i])
   }
 
-  (mesh, spacings, proof_only(Redrawing { numbers, middles, first_middle }))
+  (mesh, spacings, proof_only(redrawing))
 }
 
 fn is_strained(mesh: Mesh, points: [GridPoint]) -> Bool {

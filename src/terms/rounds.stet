@@ -2,7 +2,7 @@
 
 import ../borders { Borders, Ring }
 import ../warp { Stage }
-import ./links { Link, Middles, are_distinct, are_new, links, pieces, renumbered }
+import ./links { Link, Middles, are_distinct, are_new, links, pieces, renumbered, split_path }
 
 // A round redraws the rings, and then takes steps that move their points.
 pub data Round { before: Borders, redrawing: Redrawing, after: Borders }
@@ -66,4 +66,14 @@ pub spec fn course(stages: [Stage], link: Link) -> [Link] {
 
 pub spec fn courses(stages: [Stage], path: [Link]) -> [Link] {
   path.flat_map(link => course(stages, link))
+}
+
+// Renumbering a ring's corners and then splitting its links is the same as redrawing it.
+pub proof fn redrawing_has_two_parts(redrawing: Redrawing, ring: Ring, renamed: Ring) {
+  require renamed.corners == ring.corners.map(corner => renumbered(redrawing.numbers, corner))
+  require every corner in ring.corners { renumbered(redrawing.numbers, corner) >= 0 }
+  claim is_numbered(redrawing.numbers, links(ring))
+  claim split_path(redrawing.middles, links(renamed)) == redrawn(redrawing, links(ring))
+
+  prove links(renamed) == links(ring).map(link => renumbered_link(redrawing.numbers, link))
 }
