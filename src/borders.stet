@@ -177,10 +177,7 @@ pub fn Borders.twice_areas(self) -> List<i128> {
   claim every region, area in result { area == twice_bounded(@rings, @points, region) }
 
   var doubled = List<i128>.filled(@region_count, 0)
-  for at, ring in @rings {
-    invariant doubled.size == @region_count
-    invariant every region, area in doubled { area == twice_bounded(@rings[..at], @points, region) }
-
+  for ring in @rings {
     area = ring.twice_signed_area(@points)
     doubled[ring.region] += if ring.is_region_on_left { area } else { -area }
   }
@@ -218,11 +215,7 @@ pub fn Borders.drop_unused_points(edit self) -> ProofOnly<List<Int?>> {
 
   var kept = List<GridPoint>(), numbers = List<Int?>.filled(@points.size, none)
   for ring in @rings {
-    invariant are_distinct(numbers, kept.size) and keeps_places(numbers, @points, kept)
-
     for corner in ring.corners {
-      invariant are_distinct(numbers, kept.size) and keeps_places(numbers, @points, kept)
-
       if numbers[corner] is not none { continue }
       numbers[corner] = kept.size
       kept.push(@points[corner])

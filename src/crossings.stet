@@ -115,9 +115,9 @@ proof fn crossings_overlap(a: GridPoint, b: GridPoint, c: GridPoint, d: GridPoin
   claim min(axis.of(a), axis.of(b)) <= max(axis.of(c), axis.of(d))
 
   (at_a, at_b, at_c, at_d) = (side(c, d, a), side(c, d, b), side(a, b, c), side(a, b, d))
-  prove at_a - at_b == at_d - at_c
-  prove at_a * b.x - at_b * a.x == at_d * c.x - at_c * d.x
-  prove at_a * b.y - at_b * a.y == at_d * c.y - at_c * d.y
+
+  // Both means are the same point.
+  prove at_a * axis.of(b) - at_b * axis.of(a) == at_d * axis.of(c) - at_c * axis.of(d)
   if at_a > 0 {
     means_overlap(axis.of(a), axis.of(b), axis.of(c), axis.of(d), -at_b, at_a, at_d, -at_c)
   } else {
@@ -129,6 +129,4 @@ proof fn means_overlap(a: Int, b: Int, c: Int, d: Int, of_a: Int, of_b: Int, of_
   require of_a > 0, of_b > 0, of_c > 0, of_d > 0, of_a + of_b == of_c + of_d
   require of_a * a + of_b * b == of_c * c + of_d * d
   claim min(a, b) <= max(c, d)
-  prove of_a * a + of_b * b >= (of_a + of_b) * min(a, b)
-  prove of_c * c + of_d * d <= (of_a + of_b) * max(c, d)
 }

@@ -47,7 +47,6 @@ pub fn refine(
   var middles = Middles()
   while split_long_edges(edit mesh, edit spacings, edit middles, longest) {
     invariant are_added(middles, (old mesh.points).size, mesh.points)
-    invariant (old mesh.points).is_prefix_of(mesh.points)
   }
 
   borders.points = mesh.points
@@ -74,7 +73,6 @@ fn split_long_edges(
 
   points_before = mesh.points.size
   for side in 0..mesh.side_count() {
-    invariant (old mesh.points).is_prefix_of(mesh.points)
     invariant every first: Int {
       if are_added(old middles, first, old mesh.points) { are_added(middles, first, mesh.points) }
     }

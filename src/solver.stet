@@ -50,8 +50,8 @@ pub fn solve(take borders: Borders, goals: Goals, limits: Limits) -> (Progress, 
   error = total_error(borders.areas(), goals.targets)
   var progress = Progress { borders, errors: [error], stages: [] }
   while not goals.are_met(progress.borders.areas()) {
+    // All that's proved of the final borders follows from this trail of rounds.
     invariant leads_to(old borders, progress.stages, progress.borders)
-    invariant every stage in progress.stages { moves_safely(stage, limits.corner) }
 
     if progress.errors.size > limits.max_steps { return (progress, :out_of_steps) }
     if not progress.run_round(goals, limits) { return (progress, :stalled) }

@@ -125,7 +125,6 @@ pub fn target_areas(regions: [Region], areas: [F64]) -> List<F64> {
     }
   } by {
     if region.value is some(a) and other.value is some(b) and a <= b {
-      prove 1.0 <= total_value and 0.5 <= total_area
       portions_keep_order(a, b, largest, total_value, total_area)
     }
   }

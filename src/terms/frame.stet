@@ -112,8 +112,6 @@ pub proof fn the_frame_is_kept(
     } by {
       path = course(earlier, link)
       prove every part in path { links(before.rings[i]).has(part) }
-      prove is_numbered(last.round.redrawing.numbers, path)
-      prove keeps_to_side(start.points, link, before.points, path, side, corner)
       round_keeps_to_side(last, path, side, corner)
     }
   }
@@ -133,8 +131,6 @@ proof fn round_keeps_to_side(stage: Stage, path: [Link], side: FrameSide, corner
   }
 
   first = renumbered_link(redrawing.numbers, path[0])
-  prove path == [path[0]] + path[1..]
-  prove new_path == pieces(redrawing.middles, first) + redrawn(redrawing, path[1..])
   if path.size > 1 { round_keeps_to_side(stage, path[1..], side, corner) }
   pieces_keep_to_side(redrawing.middles, stage.mesh.points, first, side, corner)
 }

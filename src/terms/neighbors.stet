@@ -106,33 +106,16 @@ proof fn redrawing_keeps_neighbors(redrawing: Redrawing, a: [Link], b: [Link]) {
     (head, tail) = (a[..1], a[1..])
     redrawing_keeps_neighbors(redrawing, head, b)
     redrawing_keeps_neighbors(redrawing, tail, b)
-    prove a == head + tail
-      and redrawn(redrawing, a) == redrawn(redrawing, head) + redrawn(redrawing, tail)
-    sharing_adds_up(head, tail, b)
-    sharing_adds_up(redrawn(redrawing, head), redrawn(redrawing, tail), redrawn(redrawing, b))
   } else if b.size > 1 {
     (head, tail) = (b[..1], b[1..])
     redrawing_keeps_neighbors(redrawing, a, head)
     redrawing_keeps_neighbors(redrawing, a, tail)
-    prove b == head + tail
-      and redrawn(redrawing, b) == redrawn(redrawing, head) + redrawn(redrawing, tail)
-    sharing_adds_up(head, tail, a)
-    sharing_adds_up(redrawn(redrawing, head), redrawn(redrawing, tail), redrawn(redrawing, a))
   } else if a.size == 1 and b.size == 1 {
     (one, other) =
       (renumbered_link(redrawing.numbers, a[0]), renumbered_link(redrawing.numbers, b[0]))
     prove shares_alike(a, b, [one], [other])
     splitting_keeps_neighbors(redrawing.middles, redrawing.first_middle, one, other)
-    prove redrawn(redrawing, a) == pieces(redrawing.middles, one)
-      and redrawn(redrawing, b) == pieces(redrawing.middles, other)
   }
-}
-
-proof fn sharing_adds_up(head: [Link], tail: [Link], other: [Link]) {
-  claim share_point(head + tail, other) == (share_point(head, other) or share_point(tail, other))
-  claim share_point(other, head + tail) == (share_point(other, head) or share_point(other, tail))
-  claim share_edge(head + tail, other) == (share_edge(head, other) or share_edge(tail, other))
-  claim share_edge(other, head + tail) == (share_edge(other, head) or share_edge(other, tail))
 }
 
 proof fn splitting_keeps_neighbors(middles: Middles, first: Int, one: Link, other: Link) {

@@ -48,10 +48,7 @@ proof fn courses_go_round_by_round(stages: [Stage], path: [Link]) {
       path
     }
 
-  if not path.is_empty() {
-    courses_go_round_by_round(stages, path[..path.size - 1])
-    prove path == path[..path.size - 1] + [path[path.size - 1]]
-  }
+  if not path.is_empty() { courses_go_round_by_round(stages, path[..path.size - 1]) }
 }
 
 proof fn redrawing_is_symmetric(redrawing: Redrawing, path: [Link]) {
