@@ -1,4 +1,11 @@
 import random
+import ./borders { join }
+import ./grid { Grid }
+import ./layout { triangulate }
+import ./pressure { rubber_sheet }
+import ./refine { refine }
+import ./shapes { Point, Polygon, Region }
+import ./sketch { page }
 
 test "springs in a row share a pull, and a held axis doesn't move" {
   points = List.filled_by(3, i => GridPoint { x: i, y: 0 })
@@ -34,4 +41,42 @@ test "the springs balance the force on every free point" (seed: Int, extra_point
     expect forces[i].times(freedom).length() < 1e-9
     expect moves[i].times(freedom) == moves[i]
   }
+}
+
+// Returns two regions that face each other across a strait, whose width, bend and direction vary.
+fn shores(seed: Int) -> List<Region> {
+  var rng = random.new(seed), regions = List<Region>()
+  width = 10.0.pow(-1.0 - 4.0 * rng.float())
+  bend = if rng.chance(0.5) { 0.0 } else { rng.float() }
+  angle = if rng.chance(0.5) { F64(rng.below(8)) * 45.0 } else { 360.0 * rng.float() }
+  (cos, sin) = (angle.to_radians().cos(), angle.to_radians().sin())
+  for side in [-1.0, 1.0] {
+    pieces = if rng.chance(0.2) { 1 + rng.below(100) } else { 2000 }
+    shore = List.filled_by(pieces + 1, i => {
+      t = 2.0 * F64(i) / F64(pieces) - 1.0
+      (side * (width + bend * t * t), 3.0 * t)
+    })
+
+    outline = (shore + [(3.0 * side, 3.0), (3.0 * side, -3.0)]).map(((x, y)) => Point {
+      x: 5.0 + cos * x - sin * y,
+      y: 5.0 + sin * x + cos * y,
+    })
+
+    regions.push(Region { name: "shore", polygons: [Polygon { outline }], value: 1.0 })
+  }
+
+  regions
+}
+
+// Any flat net of n points can be factored in a small multiple of n√n multiplications.
+test "the work of factoring a map's sheet depends on its size, and not its shape" (seed: Int) {
+  grid = Grid(page)
+  var borders = join(shores(seed), page, grid, 1000.0)
+  var mesh = triangulate(borders, grid.corner)
+  (spacings, _) = refine(edit mesh, edit borders, 1.0 / grid.cell)
+  starts = rubber_sheet(mesh, spacings, grid.corner).starts
+
+  count = mesh.points.size
+  work = List.filled_by(count, column => (starts[column + 1] - starts[column]).pow(2)).sum()
+  expect work <= 20 * count * count.isqrt()
 }
