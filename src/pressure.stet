@@ -43,7 +43,7 @@ pub fn rubber_sheet(mesh: Mesh, spacings: [F64], corner: GridPoint) -> Net {
   }
 
   freedoms = mesh.points.map(point => vec2(freedom(point.x, corner.x), freedom(point.y, corner.y)))
-  Net(mesh.points, springs, freedoms)
+  Net(springs, freedoms)
 }
 
 // Returns how much stiffer than the plain sheet each triangle is. That protects three kinds from

@@ -4,7 +4,7 @@
 // so both are factored at once, as L D Lᵀ, and each set of forces then takes two quick passes.
 
 import vectors { Vec2, vec2 }
-import ./grid { GridPoint }
+import ./elimination { elimination_order }
 
 pub type Vector = Vec2<F64>
 
@@ -25,14 +25,14 @@ pub type Net {
 data Link { other: Int, stiffness: F64 }
 
 // Each part of a point's freedom is 1 if it can move along that axis, and 0 if it's held.
-pub fn Net.new(points: [GridPoint], springs: [Spring], freedoms: [Vector]) -> Net {
-  var links = List<List<Link>>.filled(points.size, [])
+pub fn Net.new(springs: [Spring], freedoms: [Vector]) -> Net {
+  var links = List<List<Link>>.filled(freedoms.size, [])
   for spring in springs {
     links[spring.a].push(Link { other: spring.b, stiffness: spring.stiffness })
     links[spring.b].push(Link { other: spring.a, stiffness: spring.stiffness })
   }
 
-  order = dissect(points, links)
+  order = elimination_order(links.map(own => own.map(link => link.other)))
   var rank = List.filled(order.size, 0)
   for position, point in order { rank[point] = position }
   ranked = order.map(point => links[point].map(link => Link { ..link, other: rank[link.other] }))
@@ -50,58 +50,6 @@ pub fn Net.new(points: [GridPoint], springs: [Spring], freedoms: [Vector]) -> Ne
 
   net.factor(ranked, parents)
   net
-}
-
-// Orders the points so that L stays sparse: each half of the net, and then the seam between them.
-fn dissect(points: [GridPoint], links: [List<Link>]) -> List<Int> {
-  var order = List.filled_by(points.size, i => i), pending: List<(Int, Int)> = [(0, points.size)]
-  var halves = List.filled(points.size, 0), cuts = List.filled(points.size, 0), label = 0
-  while pending.pop() is some((start, end)) {
-    if end - start <= 4 { continue }
-    edit part = order[start..end]
-    sort_lengthwise(edit part, points)
-
-    // No earlier part had these two labels, so only a link between these halves adds up to `both`.
-    label += 2
-    both = 2 * label + 1
-    for position, point in part { halves[point] = label + Int(position >= part.size / 2) }
-    for point in part {
-      cuts[point] = links[point].count(link => halves[point] + halves[link.other] == both)
-    }
-
-    // Of each link that's cut, the end that has more such links goes in the seam.
-    var first = List<Int>(), second = List<Int>(), seam = List<Int>()
-    for point in part {
-      is_seam = cuts[point] > 0 and links[point].any(link => {
-        other = link.other
-        halves[point] + halves[other] == both
-          and (cuts[point], halves[point]) > (cuts[other], halves[other])
-      })
-
-      edit group = if is_seam { seam } else if halves[point] == label { first } else { second }
-      group.push(point)
-    }
-
-    pending.push((start, start + first.size))
-    pending.push((start + first.size, start + first.size + second.size))
-    part.copy_from(first + second + seam)
-  }
-
-  order
-}
-
-// Sorts some points along the axis in which they're more spread out.
-fn sort_lengthwise(edit part: [Int], points: [GridPoint]) {
-  origin = points[part[0]]
-  var sum = Vector.zero(), squares = Vector.zero()
-  for point in part {
-    offset = origin.to(points[point])
-    sum += offset
-    squares += offset.times(offset)
-  }
-
-  spread = squares.scale(F64(part.size)) - sum.times(sum)
-  part.sort_by_int(point => if spread.x > spread.y { points[point].x } else { points[point].y })
 }
 
 // Returns each column's parent, which is the first row that it has, and where each column starts.
