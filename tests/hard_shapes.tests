@@ -27,3 +27,13 @@ test "finely drawn shores that face each other across a canal" {
 
   expect cartogram.resize(regions, page).ending == :within_tolerance
 }
+
+test "one long edge beside a finely drawn curve" {
+  shore = curve(100_000, t => Point { x: 5.001 + 0.2 * (t - 0.5).powi(2), y: 9.0 - 8.0 * t })
+  regions = [
+    bank(curve(1, t => Point { x: 5.0, y: 1.0 + 8.0 * t }), 1.0, 1.0),
+    bank(shore.reversed(), 9.0, 1.0),
+  ]
+
+  expect cartogram.resize(regions, page).ending == :within_tolerance
+}
