@@ -4,6 +4,7 @@
 // triangles is a side of each, and those two sides are twins.
 
 import random
+import ./gap { fill_gap }
 import ./grid { GridPoint, is_in_circle, turn }
 
 // A side along the frame has no twin. Indexes are narrow because a warp keeps several meshes.
@@ -205,12 +206,13 @@ fn Mesh.new_triangle(edit self) -> Int {
 }
 
 fn Mesh.write(edit self, triangle: Int, sides: [Side; 3]) {
-  for offset, side in sides {
-    at = 3 * triangle + offset
-    @sides[at] = side
-    @exits[side.from] = u32(at)
-    if side.twin is some(twin) { @sides[twin].twin = u32(at) }
-  }
+  for offset, side in sides { @write_side(3 * triangle + offset, side) }
+}
+
+fn Mesh.write_side(edit self, at: Int, side: Side) {
+  @sides[at] = side
+  @exits[side.from] = u32(at)
+  if side.twin is some(twin) { @sides[twin].twin = u32(at) }
 }
 
 fn Mesh.link(edit self, side: Int, twin: Int) {
@@ -223,19 +225,16 @@ pub data Crossing { added: (Int, Int), existing: (Int, Int) }
 
 // Makes an edge between two points, which no flip will remove. No other point may lie along it.
 pub fn Mesh.add_border(edit self, from: Int, to: Int) fails Crossing {
-  // Flips move sides about, so the edges that are in the way are known by their ends.
-  var in_the_way = @edges_across(from, to)
-  while in_the_way.pop_front() is some((a, b)) {
-    side = @side_along(a, b)
-    twin = @twin(side) else panic("an edge that's crossed isn't on the frame")
-    (c, d) = (@opposite(side), @opposite(twin))
-    if @separates(c, d, a, b) {
-      @flip(side, twin)
-      if @separates(from, to, c, d) { in_the_way.push_back((c, d)) }
-    } else {
-      // These two triangles would fold if they were flipped now, but some other pair won't.
-      in_the_way.push_back((a, b))
-    }
+  crossed = @sides_across(from, to)
+  if crossed.last() is some(last) {
+    // The triangles in the way leave a gap on each side of the border, which gets new ones.
+    beyond = @twin(last) else panic("the segment is in the frame")
+    var right = [from] + crossed.map(side => @from(side)) + [to]
+    var left = [to] + crossed.reversed().map(side => @to(side)) + [from]
+    right.dedup()
+    left.dedup()
+    in_the_way = (crossed + [beyond]).map(side => side / 3)
+    @recut(in_the_way, fill_gap(@points, right) + fill_gap(@points, left))
   }
 
   side = @side_along(from, to)
@@ -243,27 +242,45 @@ pub fn Mesh.add_border(edit self, from: Int, to: Int) fails Crossing {
   if @twin(side) is some(twin) { @sides[twin].is_border = true }
 }
 
-// Says whether c and d are on opposite sides of the line through a and b.
-fn Mesh.separates(self, a: Int, b: Int, c: Int, d: Int) -> Bool {
-  turn(@points[a], @points[b], @points[c]).sign() * turn(@points[a], @points[b], @points[d]).sign()
-    < 0
-}
-
-// Returns the edges that the segment between two points passes through.
-fn Mesh.edges_across(self, from: Int, to: Int) -> Deque<(Int, Int)> fails Crossing {
-  var edges = Deque<(Int, Int)>()
+// Returns the sides that the segment between two points passes through, in order. Each runs from
+// the segment's right to its left.
+fn Mesh.sides_across(self, from: Int, to: Int) -> List<Int> fails Crossing {
+  var sides = List<Int>()
   goal = @points[to]
   exit = @find_exit(from, side => @turn_to(side, goal) > 0 and @turn_to(previous(side), goal) > 0)
-  var side = next(exit else return edges)
+  var side = next(exit else return sides)
   loop {
-    edge = (@from(side), @to(side))
-    if @is_border(side) { fail Crossing { added: (from, to), existing: edge } }
-    edges.push_back(edge)
+    if @is_border(side) {
+      fail Crossing { added: (from, to), existing: (@from(side), @to(side)) }
+    }
+
+    sides.push(side)
 
     twin = @twin(side) else panic("the segment is in the frame")
     ahead = @opposite(twin)
-    if ahead == to { return edges }
+    if ahead == to { return sides }
     side = if turn(@points[from], goal, @points[ahead]) > 0 { next(twin) } else { previous(twin) }
+  }
+}
+
+// Gives some triangles new corners, with which they cover the same ground.
+fn Mesh.recut(edit self, triangles: [Int], corners: [[Int; 3]]) {
+  require corners.size == triangles.size
+
+  var before = Map<(Int, Int), Side>(), after = Map<(Int, Int), Int>()
+  for i, triangle in triangles {
+    for offset in 0..3 {
+      side = 3 * triangle + offset
+      before[(@from(side), @to(side))] = @sides[side]
+      after[(corners[i][offset], corners[i][(offset + 1) % 3])] = side
+    }
+  }
+
+  // A side that was there before keeps its twin, unless that has moved too.
+  for (from, to), at in after {
+    side = before.get((from, to)) else open_side(from)
+    twin = after.get((to, from)).map(it => u32(it)) else side.twin
+    @write_side(at, Side { ..side, twin })
   }
 }
 

@@ -59,6 +59,12 @@ test "points that are a cell from being in line give a tiling" {
   expect_tiling(Mesh(points, grid.farthest), grid.farthest)
 }
 
+// Says whether c and d are on opposite sides of the line through a and b.
+fn Mesh.separates(self, a: Int, b: Int, c: Int, d: Int) -> Bool {
+  turn(@points[a], @points[b], @points[c]).sign() * turn(@points[a], @points[b], @points[d]).sign()
+    < 0
+}
+
 test "a border is added unless it crosses another" (
   places: List<(Place, Place)>,
   ends: List<(u8, u8)>,
@@ -81,4 +87,23 @@ test "a border is added unless it crosses another" (
   mesh.restore_delaunay(List.filled_by(mesh.side_count(), side => side))
   expect_tiling(mesh, far_corner)
   for (from, to) in added { expect mesh.is_border(mesh.side_along(from, to)) }
+}
+
+test "a border survives when all the triangles beside it are in the way of another" {
+  places = [(1, 50), (99, 50), (50, 52), (50, 60), (49, 49), (51, 49), (30, 55), (70, 55)]
+  corner = GridPoint { x: 100, y: 100 }
+  var mesh = Mesh(places.map(((x, y)) => GridPoint { x, y }), corner)
+  for (from, to) in [(3, 4), (3, 5), (2, 3)] { mesh.add_border(from, to) }
+
+  // This leaves the edges from 3 to 4 and 5, but frees them to be crossed.
+  for side in 0..mesh.side_count() {
+    if mesh.from(side) > 3 or mesh.to(side) > 3 { mesh.sides[side].is_border = false }
+  }
+
+  crossed = mesh.sides_across(0, 1).map(side => side / 3)
+  expect every side in 0..mesh.side_count() { mesh.from(side) != 2 or crossed.has(side / 3) }
+
+  mesh.add_border(0, 1)
+  expect_tiling(mesh, corner)
+  expect mesh.is_border(mesh.side_along(2, 3)) and mesh.is_border(mesh.side_along(0, 1))
 }
