@@ -1,8 +1,9 @@
+import math { tau }
 import ./borders { join }
 import ./grid { Grid }
 import ./layout { triangulate }
 import ./mesh { expect_tiling }
-import ./shapes { Point, Region }
+import ./shapes { Point, Polygon, Region }
 import ./sketch { page, region }
 
 // Refines a map until no border's edge is longer than 1, and returns the regions' outlines.
@@ -49,4 +50,30 @@ test "borders that run close together get points that face each other" {
   for point in outlines[1].filter(it => it.x < 5.00001) {
     expect outlines[0].any(it => it.x == 5.0 and it.y.is_near(point.y, 0.00001))
   }
+}
+
+fn around(radius: F64, turns: F64) -> Point {
+  Point { x: 5.0 + radius * (tau * turns).cos(), y: 5.0 + radius * (tau * turns).sin() }
+}
+
+// Returns how many points each of 3,000 slices costs at the default detail. The function gives a
+// slice's outline from its start and its end, which are shares of a turn.
+fn points_per_slice(outline: fn(F64, F64) -> List<Point>) -> Int {
+  count = 3000
+  slices = List.filled_by(count, i => {
+    polygon = Polygon { outline: outline(F64(i) / F64(count), F64(i + 1) / F64(count)) }
+    Region { name: "slice", polygons: [polygon], value: 1.0 }
+  })
+
+  grid = Grid(page)
+  var borders = join(slices, page, grid, 1000.0)
+  var mesh = triangulate(borders, grid.corner)
+  _ = refine(edit mesh, edit borders, grid.longer_side() / 64.0)
+  mesh.points.size / count
+}
+
+// A slice's side needs 32 points for its length alone.
+test "thousands of regions that meet at one point are refined quickly, and not too finely" {
+  points = points_per_slice((from, to) => [around(0.0, 0.0), around(4.0, from), around(4.0, to)])
+  expect points < 100
 }
