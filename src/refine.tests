@@ -77,3 +77,15 @@ test "thousands of regions that meet at one point are refined quickly, and not t
   points = points_per_slice((from, to) => [around(0.0, 0.0), around(4.0, from), around(4.0, to)])
   expect points < 100
 }
+
+// These go all the way round, so a point that's passed from one border to the next never runs out
+// of borders.
+test "any circle of thin regions is refined quickly, and not too finely" {
+  (hub, off_center, lean) = each((0.0, 0.5, 0.0), (0.5, 0.0, 0.0), (0.01, 0.0, 0.1))
+  points = points_per_slice((from, to) => {
+    ends = [around(hub, to), around(hub, from)].map(it => Point { ..it, x: it.x + off_center })
+    ends + [around(4.0, from + lean), around(4.0, to + lean)]
+  })
+
+  expect points < 100
+}
