@@ -16,6 +16,11 @@ const grading = 1.0
 // A corner counts as close to a border if its angle is over 166 degrees, whose cotangent is -4.
 const max_flatness = 4.0
 
+// A point that's added to face a corner is a corner that the next border may have to face. Round a
+// circle of thin regions that could go on for thousands of passes, where most maps need about 20.
+// So after this many, only long edges are split, and the rest is left to the next round.
+const max_facing_passes = 64
+
 // Rounding to the grid would distort edges of fewer cells than this.
 const finest_spacing = 65536.0
 
@@ -44,9 +49,17 @@ pub fn refine(
     for corner in ring.corners { spacings[corner] = min(spacings[corner], spacing) }
   }
 
-  var middles = Middles()
-  while split_long_edges(edit mesh, edit spacings, edit middles, longest) {
+  var middles = Middles(), passes = 0
+  while split_long_edges(
+    edit mesh,
+    edit spacings,
+    edit middles,
+    longest,
+    passes < max_facing_passes,
+  ) {
     invariant are_added(middles, (old mesh.points).size, mesh.points)
+
+    passes += 1
   }
 
   borders.points = mesh.points
@@ -65,6 +78,7 @@ fn split_long_edges(
   edit spacings: List<F64>,
   edit middles: Middles,
   longest: F64,
+  faces_corners: Bool,
 ) -> Bool {
   claim (old mesh.points).is_prefix_of(mesh.points)
   claim every first: Int {
@@ -83,7 +97,8 @@ fn split_long_edges(
 
     spacing = min(min(spacings[from], spacings[to]) + grading * length / 2.0, longest)
     is_long = length > spacing and not would_crowd(mesh, side)
-    share = foot_of_close_corner(mesh, side) else if is_long { 0.5 } else { continue }
+    foot = if faces_corners { foot_of_close_corner(mesh, side) } else { none }
+    share = foot else if is_long { 0.5 } else { continue }
 
     is_border = mesh.is_border(side)
     middle = mesh.split(side, share) else continue
