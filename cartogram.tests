@@ -68,6 +68,15 @@ test "a gap is closed if it's within `snap`, and otherwise stays open" {
   expect a.any(point => b.has(point)) == is_closed and (a[0].x == 0.0) == is_closed
 }
 
+test "a ring that's closed but for rounding noise comes back closed" {
+  regions = [
+    region("a", "3,4 5,4 5,6 3,6 3,4.000000000000001", 3.0),
+    region("b", "5,4 7,4 7,6 5,6"),
+  ]
+  outline = resize(regions, page, coarse).regions[0].polygons[0].outline
+  expect outline.first() == outline.last()
+}
+
 test "a ring or a spike with no area is carried along" {
   regions = [
     region("a", "3,4 5,4 5,6 3,6 3,5 2,5 3,5 + 1,1 + 8,8 9,9", 9.0),
