@@ -1,6 +1,7 @@
 // Checks each rule in NOTES.md on random maps, as a user of the package would see them.
 
 import cartogram { Cartogram, Frame, Options, Point, Polygon, Region }
+import random { Rng }
 import ./plain { area, contact, edges, holds }
 import ./quilts { quilt, quilt_size }
 
@@ -137,6 +138,45 @@ test "a carried point stays in its region, or in none" (seed: Int, setting: Sett
       }
     }
   }
+}
+
+test "rounding noise changes no ring by more than the noise" (seed: Int) {
+  var rng = random.new(seed), clean = quilt(seed)
+  for edit region in clean {
+    for edit polygon in region.polygons {
+      if rng.chance(0.5) { polygon.outline.push(polygon.outline[0]) }
+      for edit hole in polygon.holes { hole.push(hole[0]) }
+    }
+  }
+
+  var noisy = copy clean
+  for edit region in noisy {
+    for edit polygon in region.polygons {
+      shake(edit polygon.outline, edit rng)
+      for edit hole in polygon.holes { shake(edit hole, edit rng) }
+    }
+  }
+
+  (expected, actual) =
+    (rings(Setting.tilted.resize(clean, 0)), rings(Setting.tilted.resize(noisy, 0)))
+  expect actual.map(ring => ring.size) == expected.map(ring => ring.size)
+  for i, ring in actual {
+    expect (ring.first() == ring.last()) == (expected[i].first() == expected[i].last())
+    for j, point in ring {
+      expect point.x.is_near(expected[i][j].x, 1e-8) and point.y.is_near(expected[i][j].y, 1e-8)
+    }
+  }
+}
+
+// Moves each point by up to a few dozen of the grid's cells, which is well within `snap`.
+fn shake(edit ring: [Point], edit rng: Rng) {
+  for edit point in ring {
+    point = Point { x: point.x + 1e-9 * rng.float(), y: point.y + 1e-9 * rng.float() }
+  }
+}
+
+fn rings(map: Cartogram) -> List<List<Point>> {
+  map.regions.flat_map(region => region.polygons.flat_map(it => it.holes + [it.outline]))
 }
 
 fn plain_area(region: Region, setting: Setting) -> F64 {
