@@ -16,7 +16,7 @@
 7. A point that I carry through the warp stays in its region.
 
 ## Other rules
-- Each ring keeps its direction, its starting corner and whether it repeats its first point. A point that's repeated straight away comes back once.
+- Each ring keeps its direction, its starting corner and whether it repeats its first point. A point that's repeated straight away comes back once. In both cases, a point within `snap` counts as a repeat.
 - A map that's already within the tolerance takes no steps, and gets no points but its neighbors' corners.
 - Coordinates come back rounded to the grid, even if nothing moved. Those within `snap` of the frame are moved onto it.
 - Lakes and the sea have no target, and keep roughly the area that they had.

@@ -16,7 +16,7 @@ pub data Ring {
   region: Int,
   corners: List<Int>,
   is_hole: Bool,
-  repeats_first: Bool,
+  repeats_first: Bool = false,
   is_region_on_left: Bool = true,
 }
 
@@ -38,8 +38,7 @@ pub fn join(regions: [Region], frame: Frame, grid: Grid, reach: F64) -> Borders 
           borders.points.push(snap_to_frame(grid.nearest(point), grid.corner, reach))
         }
 
-        repeats_first = ring.size > 1 and ring.first() == ring.last()
-        borders.rings.push(Ring { region: index, corners, is_hole: position > 0, repeats_first })
+        borders.rings.push(Ring { region: index, corners, is_hole: position > 0 })
       }
     }
   }
@@ -61,7 +60,7 @@ fn snap_to_ends(at: Int, end: Int, reach: F64) -> Int {
   if F64(at) <= reach { 0 } else if F64(end - at) <= reach { end } else { at }
 }
 
-// Replaces each cluster of points with the first of them.
+// Replaces each cluster of points with the first of them, which shows whether each ring is closed.
 fn Borders.merge_points(edit self, reach: F64) {
   claim every point in @points { (old @points).has(point) }
 
@@ -79,10 +78,9 @@ fn Borders.merge_points(edit self, reach: F64) {
   @points = kept
   for edit ring in @rings {
     ring.corners = ring.corners.map(corner => merged[corner] else panic("a point is near itself"))
+    ring.repeats_first = ring.corners.size > 1 and ring.corners.first() == ring.corners.last()
     ring.corners.dedup()
-    if ring.corners.size > 1 and ring.corners.first() == ring.corners.last() {
-      _ = ring.corners.pop()
-    }
+    if ring.repeats_first and ring.corners.size > 1 { _ = ring.corners.pop() }
   }
 }
 
