@@ -37,3 +37,9 @@ test "any frame is either refused or holds its grid" (bounds: Frame) {
   grid = Grid(bounds) catch _ { return }
   expect bounds.has(grid.point(grid.corner)) and bounds.has(grid.point(GridPoint { x: 0, y: 0 }))
 }
+
+test "a side that's a hair short of zero isn't rounded out to it" {
+  bounds = frame(-1e84, 1e-252, -1e-252, 1e84)
+  grid = Grid(bounds)
+  expect bounds.has(grid.point(grid.corner)) and bounds.has(grid.point(GridPoint { x: 0, y: 0 }))
+}
