@@ -43,3 +43,16 @@ test "a side that's a hair short of zero isn't rounded out to it" {
   grid = Grid(bounds)
   expect bounds.has(grid.point(grid.corner)) and bounds.has(grid.point(GridPoint { x: 0, y: 0 }))
 }
+
+test "a frame holds its grid, whatever the sizes of its sides' coordinates" {
+  sizes = [0.0, 5e-324, 1e-300, 1e-100, 0.1, 1.0, 1e17, 1e100]
+  places = sizes + sizes.map(size => -size)
+  for low in places {
+    for high in places.filter(it => it > low and it - low >= 1e-100) {
+      bounds = frame(low, low, high, high)
+      grid = Grid(bounds)
+      expect bounds.has(grid.point(grid.corner))
+      expect bounds.has(grid.point(GridPoint { x: 0, y: 0 }))
+    }
+  }
+}
