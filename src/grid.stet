@@ -28,11 +28,18 @@ pub fn Grid.new(frame: Frame) -> Grid fails Problem {
   if not (cell * cell).is_finite() or cell * cell < F64.smallest_normal() { fail :bad_frame }
 
   // Rounding inward keeps every grid point inside the frame.
-  origin = Point { x: (frame.min.x / cell).ceil() * cell, y: (frame.min.y / cell).ceil() * cell }
-  columns = ((frame.max.x / cell).floor() - origin.x / cell).to_int(1, 1 << grid_bits)
-  rows = ((frame.max.y / cell).floor() - origin.y / cell).to_int(1, 1 << grid_bits)
+  origin = Point { x: -round_down(-frame.min.x, cell), y: -round_down(-frame.min.y, cell) }
+  columns = ((round_down(frame.max.x, cell) - origin.x) / cell).to_int(1, 1 << grid_bits)
+  rows = ((round_down(frame.max.y, cell) - origin.y) / cell).to_int(1, 1 << grid_bits)
   corner = GridPoint { x: columns else fail :bad_frame, y: rows else fail :bad_frame }
   Grid { origin, cell, corner }
+}
+
+// Returns the largest multiple of `cell` that isn't above `at`.
+fn round_down(at: F64, cell: F64) -> F64 {
+  // Dividing a tiny negative number can give zero.
+  multiple = (at / cell).floor() * cell
+  if multiple > at { multiple - cell } else { multiple }
 }
 
 // Returns the nearest grid point to a point of the frame.
