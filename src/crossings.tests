@@ -3,7 +3,7 @@
 fn map_of(places: [(Int, Int)], rings: [List<Int>]) -> Borders {
   Borders {
     points: places.map(((x, y)) => GridPoint { x, y }),
-    rings: rings.map(corners => Ring { region: 0, corners, is_hole: false, repeats_first: false }),
+    rings: rings.map(corners => Ring { region: 0, corners, is_hole: false }),
     region_count: 1,
   }
 }

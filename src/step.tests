@@ -13,7 +13,7 @@ fn step_corner(corner: Int, move: Vector, target: F64) -> (Int, Int)? {
     GridPoint { x: 500, y: 600 },
   ]
 
-  ring = Ring { region: 0, corners: [0, 1, 2], is_hole: false, repeats_first: false }
+  ring = Ring { region: 0, corners: [0, 1, 2], is_hole: false }
   mesh = Mesh(points, far_corner)
   borders = Borders { points: mesh.points, rings: [ring], region_count: 1 }
   var moves = List.filled(mesh.points.size, Vector.zero())
