@@ -177,10 +177,16 @@ pub fn resize(regions: [Region], frame: Frame, options: Options = Options {}) ->
     keeps_to_frame(start, stages_of(result.warp), finish, Grid(frame).corner)
   }
 
-  // The warp carries just the points of the frame that was given.
+  // The warp carries just the points of the frame that was given, there or back.
   claim if succeeds {
     every point: Point {
       if result.warp.carry(point) returns moved { (moved is none) == not frame.has(point) }
+    }
+  }
+
+  claim if succeeds {
+    every point: Point {
+      if result.warp.carry_back(point) returns moved { (moved is none) == not frame.has(point) }
     }
   }
 

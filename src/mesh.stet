@@ -40,7 +40,7 @@ pub fn Mesh.new(points: [GridPoint], corner: GridPoint) -> Mesh {
   var near = lower
   for point in insertion_order(points) {
     if frame.has(points[point]) { continue }
-    near = mesh.locate(points[point], near)
+    near = mesh.locate(points[point], near, mesh.points)
     mesh.insert(point, near)
   }
 
@@ -88,14 +88,18 @@ pub fn Mesh.twice_area(self, triangle: Int, points: [GridPoint]) -> i128 {
   turn(points[@from(first)], points[@from(first + 1)], points[@from(first + 2)])
 }
 
-// Returns a triangle that holds a point of the frame, by walking to it from the triangle `near`.
-pub fn Mesh.locate(self, point: GridPoint, near: Int) -> Int {
+// Returns a triangle that would hold a point of the frame if the mesh's points were at `points`, by
+// walking to it from the triangle `near`.
+pub fn Mesh.locate(self, point: GridPoint, near: Int, points: [GridPoint]) -> Int {
   // A walk that always tried the sides in one order could go round in a circle.
   var triangle = near, dice: u64 = 1
   loop {
     dice = dice *% 6364136223846793005 +% 1442695040888963407
     first = 3 * triangle + Int(dice >> 33) % 3
-    side = [first, next(first), previous(first)].first_where(side => @turn_to(side, point) < 0)
+    side = [first, next(first), previous(first)].first_where(side => {
+      turn(points[@from(side)], points[@to(side)], point) < 0
+    })
+
     triangle = (@twin(side else return triangle) else panic("the point is in the frame")) / 3
   }
 }

@@ -49,7 +49,7 @@ test "a walk finds the triangle that holds a point" (
 ) {
   mesh = Mesh(distinct(places), far_corner)
   point = GridPoint { x, y }
-  first = 3 * mesh.locate(point, 0)
+  first = 3 * mesh.locate(point, 0, mesh.points)
   for side in first..first + 3 { expect mesh.turn_to(side, point) >= 0 }
 }
 

@@ -1,21 +1,22 @@
-// Remembers how the whole frame moved, so that any point can be moved the same way.
+// Remembers how the whole frame moved, so that any point can be moved the same way, or back.
 
 import ./borders { Borders }
-import ./grid { Grid, GridPoint, turn, weighted_mean }
+import ./grid { Grid, GridPoint }
+import ./leg { Leg, landmarks }
 import ./mesh { Mesh }
 import ./shapes { Frame, Point }
 import ./step { is_unfolded }
 import ./terms/rounds { Round }
 
-// One triangle in this many is kept as a place to start a walk from.
-const landmark_spacing = 8
+// There is from the ground to the cartogram.
+type Way = there | back
 
 // One round of steps, which took the mesh's points to `moved`, and each triangle evenly with them.
-// The landmarks are triangles, sorted by place.
 pub type Stage {
   pub readonly mesh: Mesh,
   pub readonly moved: List<GridPoint>,
-  landmarks: List<Int>,
+  landmarks: List<u32>,
+  moved_landmarks: List<u32>,
   pub readonly round: ProofOnly<Round>,
 }
   claim is_unfolded(@mesh, @moved)
@@ -29,21 +30,15 @@ pub spec fn stages_of(warp: Warp) -> [Stage] { warp.stages }
 pub fn Stage.new(take mesh: Mesh, take moved: List<GridPoint>, round: ProofOnly<Round>) -> Stage {
   proved require is_unfolded(mesh, moved)
 
-  count = mesh.triangle_count().ceil_div(landmark_spacing)
-  var landmarks = List.filled_by(count, i => i * landmark_spacing)
-  landmarks.sort_by_int(triangle => place(mesh, triangle))
-  Stage { mesh, moved, landmarks, round }
+  (before, after) = (landmarks(mesh, mesh.points), landmarks(mesh, moved))
+  Stage { mesh, moved, landmarks: before, moved_landmarks: after, round }
 }
 
-fn place(mesh: Mesh, triangle: Int) -> Int { mesh.points[mesh.from(3 * triangle)].z_order() }
-
-fn Stage.carry(self, point: GridPoint) -> GridPoint {
-  key = point.z_order()
-  after = @landmarks.partition_point(triangle => place(@mesh, triangle) <= key)
-  [i, j, k] = @mesh.corners(@mesh.locate(point, @landmarks[max(after - 1, 0)]))
-  (a, b, c) = (@mesh.points[i], @mesh.points[j], @mesh.points[k])
-  weights = [turn(point, b, c), turn(a, point, c), turn(a, b, point)]
-  weighted_mean([@moved[i], @moved[j], @moved[k]], weights)
+fn Stage.leg(self, way: Way) -> Leg {
+  match way {
+    :there => Leg { mesh: @mesh, before: @mesh.points, after: @moved, landmarks: @landmarks }
+    :back => Leg { mesh: @mesh, before: @moved, after: @mesh.points, landmarks: @moved_landmarks }
+  }
 }
 
 pub fn through(
@@ -59,8 +54,24 @@ pub fn through(
 pub fn Warp.carry(self, point: Point) -> Point? {
   claim (result is none) == not @frame.has(point)
 
+  @move_point(point, :there)
+}
+
+// Returns where a point of the cartogram came from, or none if it isn't in the frame.
+pub fn Warp.carry_back(self, point: Point) -> Point? {
+  claim (result is none) == not @frame.has(point)
+
+  @move_point(point, :back)
+}
+
+fn Warp.move_point(self, point: Point, way: Way) -> Point? {
   if not @frame.has(point) { return none }
   var at = @grid.nearest(point)
-  for stage in @stages { at = stage.carry(at) }
+  for index in 0..@stages.size { at = @leg(index, way).carry(at) }
   @grid.point(at)
+}
+
+// The way back goes through the stages from last to first.
+fn Warp.leg(self, index: Int, way: Way) -> Leg {
+  @stages[if way == :there { index } else { @stages.size - 1 - index }].leg(way)
 }

@@ -51,6 +51,8 @@ pub fn has_cut(all: [Edge]) -> Bool {
   false
 }
 
+pub fn distance(a: Point, b: Point) -> F64 { (b.x - a.x).hypot(b.y - a.y) }
+
 pub fn Edge.distance(self, point: Point) -> F64 {
   (dx, dy) = (@b.x - @a.x, @b.y - @a.y)
   along = (((point.x - @a.x) * dx + (point.y - @a.y) * dy) / (dx * dx + dy * dy)).clamp(0.0, 1.0)
