@@ -24,6 +24,7 @@ pub type Frame = shapes.Frame
 pub type Polygon = shapes.Polygon
 pub type Region = shapes.Region
 pub type Problem = shapes.Problem
+pub type CarryProblem = shapes.CarryProblem
 pub type OnMissing = targets.OnMissing
 pub type Ending = solver.Ending
 pub type Warp = warp.Warp
@@ -64,7 +65,7 @@ pub data Cartogram {
   // The total error at the start, and after each step. It's the sum of every region's distance from
   // its target area, as a share of the regions' whole area.
   total_errors: List<F64>,
-  // `warp.carry(point)` moves any other point, such as a city, along with the map.
+  // This carries anything else, such as a city, a road or a district, along with the map or back.
   warp: Warp,
 }
 

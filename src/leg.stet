@@ -24,6 +24,46 @@ fn place(mesh: Mesh, triangle: Int, points: [GridPoint]) -> Int {
 
 pub fn Leg.carry(self, point: GridPoint) -> GridPoint { @carry_in(@locate(point), point) }
 
+// Returns where a path goes. It can only bend where it passes from one triangle to another, so it
+// gets a point at each of those places.
+pub fn Leg.carry_path(self, path: [GridPoint]) -> List<GridPoint> {
+  require not path.is_empty()
+
+  var triangle = @locate(path[0])
+  var carried: List<GridPoint> = [@carry_in(triangle, path[0])]
+  for i in 1..path.size {
+    (a, b) = (path[i - 1], path[i])
+    while @exit(triangle, a, b) is some(side) {
+      carried.push(@carry_crossing(side, a, b))
+      triangle = (@mesh.twin(side) else panic("the path is in the frame")) / 3
+    }
+
+    carried.push(@carry_in(triangle, b))
+  }
+
+  carried.dedup()
+  carried
+}
+
+// Returns the side by which the segment from a to b leaves a triangle that it meets, or none if it
+// ends there. If it leaves by a corner, a series of such sides leads round that corner to the
+// triangle in which it goes on.
+fn Leg.exit(self, triangle: Int, a: GridPoint, b: GridPoint) -> Int? {
+  for side in 3 * triangle..3 * triangle + 3 {
+    (right, left) = (@before[@mesh.from(side)], @before[@mesh.to(side)])
+    if turn(right, left, b) < 0 and turn(a, b, right) <= 0 <= turn(a, b, left) { return side }
+  }
+
+  none
+}
+
+// Carries the place where a segment crosses a side, which may be between grid points.
+fn Leg.carry_crossing(self, side: Int, a: GridPoint, b: GridPoint) -> GridPoint {
+  (right, left) = (@mesh.from(side), @mesh.to(side))
+  weights = [turn(a, b, @before[left]), -turn(a, b, @before[right])]
+  weighted_mean([@after[right], @after[left]], weights)
+}
+
 fn Leg.locate(self, point: GridPoint) -> Int {
   key = point.z_order()
   passed = @landmarks.partition_point(triangle => place(@mesh, triangle, @before) <= key)

@@ -37,6 +37,19 @@ pub Problem is Shown {
   }
 }
 
+// Why a line or a polygon can't be carried. Each case has the first point that's at fault.
+pub type CarryProblem = not_finite(Point)
+
+pub CarryProblem is Shown {
+  fn text(self) -> Text {
+    match self {
+      :not_finite(at) => "the point {at.x}, {at.y} has a coordinate that isn't finite"
+    }
+  }
+}
+
+pub fn Point.is_finite(self) -> Bool { @x.is_finite() and @y.is_finite() }
+
 pub fn Frame.has(self, point: Point) -> Bool {
   @min.x <= point.x <= @max.x and @min.y <= point.y <= @max.y
 }

@@ -1,10 +1,11 @@
 // Remembers how the whole frame moved, so that any point can be moved the same way, or back.
 
 import ./borders { Borders }
+import ./clip { clip }
 import ./grid { Grid, GridPoint }
 import ./leg { Leg, landmarks }
 import ./mesh { Mesh }
-import ./shapes { Frame, Point }
+import ./shapes { CarryProblem, Frame, Point }
 import ./step { is_unfolded }
 import ./terms/rounds { Round }
 
@@ -64,11 +65,50 @@ pub fn Warp.carry_back(self, point: Point) -> Point? {
   @move_point(point, :back)
 }
 
+// Returns where a line of the original map ended up, with points added where the warp bends it.
+// It's cut at the frame's sides, and these are the pieces that are inside, in order.
+pub fn Warp.carry_line(self, line: [Point]) -> List<List<Point>> fails CarryProblem {
+  @move_line(line, :there)
+}
+
+// Returns where a line on the cartogram came from, in pieces as for `carry_line`.
+pub fn Warp.carry_line_back(self, line: [Point]) -> List<List<Point>> fails CarryProblem {
+  @move_line(line, :back)
+}
+
 fn Warp.move_point(self, point: Point, way: Way) -> Point? {
   if not @frame.has(point) { return none }
   var at = @grid.nearest(point)
   for index in 0..@stages.size { at = @leg(index, way).carry(at) }
   @grid.point(at)
+}
+
+fn Warp.move_line(self, line: [Point], way: Way) -> List<List<Point>> fails CarryProblem {
+  for point in line {
+    if not point.is_finite() { fail :not_finite(point) }
+  }
+
+  var pieces = List<List<Point>>()
+  for part in clip(line, @frame) {
+    path = @move_path(part.map(point => @grid.nearest(point)), way)
+    if path.size > 1 { pieces.push(path.map(at => @grid.point(at))) }
+  }
+
+  pieces
+}
+
+// Each edge is moved alone, so its points don't depend on what else lists it.
+fn Warp.move_path(self, path: [GridPoint], way: Way) -> List<GridPoint> {
+  var moved = List<GridPoint>()
+  for i in 1..path.size { moved.append(@move_edge(path[i - 1], path[i], way)) }
+  moved.dedup()
+  moved
+}
+
+fn Warp.move_edge(self, from: GridPoint, to: GridPoint, way: Way) -> List<GridPoint> {
+  var path: List<GridPoint> = [from, to]
+  for index in 0..@stages.size { path = @leg(index, way).carry_path(path) }
+  path
 }
 
 // The way back goes through the stages from last to first.

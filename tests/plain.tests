@@ -59,6 +59,15 @@ pub fn Edge.distance(self, point: Point) -> F64 {
   (@a.x + along * dx - point.x).hypot(@a.y + along * dy - point.y)
 }
 
+// Returns the edges of a line, each running the way that it does.
+pub fn line_edges(line: [Point]) -> List<Edge> {
+  List.filled_by(line.size - 1, i => Edge { a: line[i], b: line[i + 1] })
+}
+
+pub fn Edge.at(self, share: F64) -> Point {
+  Point { x: @a.x + share * (@b.x - @a.x), y: @a.y + share * (@b.y - @a.y) }
+}
+
 // Each edge's ends are in order, so one that two rings share is equal in both.
 pub fn edges(polygons: [Polygon]) -> List<Edge> {
   var all = List<Edge>()
