@@ -25,7 +25,7 @@ fn place(mesh: Mesh, triangle: Int, points: [GridPoint]) -> Int {
 pub fn Leg.carry(self, point: GridPoint) -> GridPoint { @carry_in(@locate(point), point) }
 
 // Returns where a path goes. It can only bend where it passes from one triangle to another, so it
-// gets a point at each of those places.
+// gets a point at each of those places. Points may repeat.
 pub fn Leg.carry_path(self, path: [GridPoint]) -> List<GridPoint> {
   require not path.is_empty()
 
@@ -41,7 +41,6 @@ pub fn Leg.carry_path(self, path: [GridPoint]) -> List<GridPoint> {
     carried.push(@carry_in(triangle, b))
   }
 
-  carried.dedup()
   carried
 }
 

@@ -79,7 +79,7 @@ fn Branch.may_be_near(self, a: GridPoint, b: GridPoint, reach: F64) -> Bool {
     and corners.any(corner => F64(turn(a, b, corner)) >= -margin)
 }
 
-fn distance_to_segment(point: GridPoint, a: GridPoint, b: GridPoint) -> F64 {
+pub fn distance_to_segment(point: GridPoint, a: GridPoint, b: GridPoint) -> F64 {
   if a == b or grid.is_obtuse(point, a, b) { return point.distance(a) }
   if grid.is_obtuse(point, b, a) { return point.distance(b) }
   F64(turn(a, b, point)).abs() / a.distance(b)

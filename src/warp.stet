@@ -7,7 +7,12 @@ import ./leg { Leg, landmarks }
 import ./mesh { Mesh }
 import ./shapes { CarryProblem, Frame, Point }
 import ./step { is_unfolded }
+import ./straighten { straighten }
 import ./terms/rounds { Round }
+
+// Rounding to the grid leaves kinks of up to this many cells in a path. They're straightened after
+// each stage, since along a border, each would cross more triangles in the next, and so multiply.
+const slack = 2.0
 
 // There is from the ground to the cartogram.
 type Way = there | back
@@ -105,9 +110,15 @@ fn Warp.move_path(self, path: [GridPoint], way: Way) -> List<GridPoint> {
   moved
 }
 
+// Straightening can depend on the direction, so an edge is always worked out from its lower end.
 fn Warp.move_edge(self, from: GridPoint, to: GridPoint, way: Way) -> List<GridPoint> {
+  if (from.x, from.y) <= (to.x, to.y) { return @trace_edge(from, to, way) }
+  @trace_edge(to, from, way).reversed()
+}
+
+fn Warp.trace_edge(self, from: GridPoint, to: GridPoint, way: Way) -> List<GridPoint> {
   var path: List<GridPoint> = [from, to]
-  for index in 0..@stages.size { path = @leg(index, way).carry_path(path) }
+  for index in 0..@stages.size { path = straighten(@leg(index, way).carry_path(path), slack) }
   path
 }
 

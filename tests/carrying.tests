@@ -91,8 +91,7 @@ test "the frame's sides count as inside" {
   map = west_and_east()
   line = ring("-1,0 11,0")
   piece = only(each(map.warp.carry_line(line), map.warp.carry_line_back(line)))
-  expect piece.first() == at(0.0, 0.0) and piece.last() == at(10.0, 0.0)
-  expect piece.all(point => point.y == 0.0) and piece.map(point => point.x).is_sorted()
+  expect piece == ring("0,0 10,0")
 }
 
 test "a line with no length in the frame gives no pieces" {
@@ -127,4 +126,13 @@ test "a map that took no steps adds no points to a line" {
   expect map.total_errors.size == 1
   expect only(map.warp.carry_line(ring("1,1 1,1 9,9"))) == ring("1,1 9,9")
   expect only(map.warp.carry_line_back(ring("1,1 1,1 9,9"))) == ring("1,1 9,9")
+}
+
+// Unless kinks are straightened, this one gets hundreds of thousands.
+test "a line along a border gets about as many points as the border, even after many steps" {
+  set_time_limit(120s)
+  map = west_and_east(1e8)
+  border = map.regions[1].polygons[0].outline
+  expect only(map.warp.carry_line(ring("5,4 7,4 7,6 5,6 5,4"))).size < 2 * border.size
+  expect only(map.warp.carry_line_back(border)).size < 2 * border.size
 }
