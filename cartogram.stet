@@ -24,6 +24,7 @@ pub type Frame = shapes.Frame
 pub type Polygon = shapes.Polygon
 pub type Region = shapes.Region
 pub type Problem = shapes.Problem
+pub type CarriedPolygon = shapes.CarriedPolygon
 pub type CarryProblem = shapes.CarryProblem
 pub type OnMissing = targets.OnMissing
 pub type Ending = solver.Ending

@@ -37,13 +37,17 @@ pub Problem is Shown {
   }
 }
 
+// The area is what the outline encloses, less what the holes do.
+pub data CarriedPolygon { polygon: Polygon, area: F64 }
+
 // Why a line or a polygon can't be carried. Each case has the first point that's at fault.
-pub type CarryProblem = not_finite(Point)
+pub type CarryProblem = not_finite(Point) | outside_frame(Point)
 
 pub CarryProblem is Shown {
   fn text(self) -> Text {
     match self {
       :not_finite(at) => "the point {at.x}, {at.y} has a coordinate that isn't finite"
+      :outside_frame(at) => "the polygon has a point outside the frame, at {at.x}, {at.y}"
     }
   }
 }

@@ -2,10 +2,10 @@
 
 import ./borders { Borders }
 import ./clip { clip }
-import ./grid { Grid, GridPoint }
+import ./grid { Grid, GridPoint, turn }
 import ./leg { Leg, landmarks }
 import ./mesh { Mesh }
-import ./shapes { CarryProblem, Frame, Point }
+import ./shapes { CarriedPolygon, CarryProblem, Frame, Point, Polygon }
 import ./step { is_unfolded }
 import ./straighten { straighten }
 import ./terms/rounds { Round }
@@ -81,6 +81,17 @@ pub fn Warp.carry_line_back(self, line: [Point]) -> List<List<Point>> fails Carr
   @move_line(line, :back)
 }
 
+// Returns where a polygon of the original map ended up, and its area there. Each ring is carried as
+// a line, and keeps its direction, its starting corner and whether it repeats its first point.
+pub fn Warp.carry_polygon(self, polygon: Polygon) -> CarriedPolygon fails CarryProblem {
+  @move_polygon(polygon, :there)
+}
+
+// Returns where a polygon on the cartogram came from, and its area on the ground.
+pub fn Warp.carry_polygon_back(self, polygon: Polygon) -> CarriedPolygon fails CarryProblem {
+  @move_polygon(polygon, :back)
+}
+
 fn Warp.move_point(self, point: Point, way: Way) -> Point? {
   if not @frame.has(point) { return none }
   var at = @grid.nearest(point)
@@ -96,11 +107,50 @@ fn Warp.move_line(self, line: [Point], way: Way) -> List<List<Point>> fails Carr
   var pieces = List<List<Point>>()
   for part in clip(line, @frame) {
     path = @move_path(part.map(point => @grid.nearest(point)), way)
-    if path.size > 1 { pieces.push(path.map(at => @grid.point(at))) }
+    if path.size > 1 { pieces.push(@draw(path)) }
   }
 
   pieces
 }
+
+fn Warp.move_polygon(self, polygon: Polygon, way: Way) -> CarriedPolygon fails CarryProblem {
+  check_ring(polygon.outline, @frame)
+  for hole in polygon.holes { check_ring(hole, @frame) }
+
+  outline = @move_ring(polygon.outline, way)
+  holes = polygon.holes.map(hole => @move_ring(hole, way))
+  doubled = twice_area(outline) - holes.sum(hole => twice_area(hole))
+  CarriedPolygon {
+    polygon: Polygon { outline: @draw(outline), holes: holes.map(hole => @draw(hole)) },
+    area: @grid.area(F64(doubled) / 2.0),
+  }
+}
+
+fn check_ring(ring: [Point], frame: Frame) fails CarryProblem {
+  for point in ring {
+    if not point.is_finite() { fail :not_finite(point) }
+    if not frame.has(point) { fail :outside_frame(point) }
+  }
+}
+
+fn Warp.move_ring(self, ring: [Point], way: Way) -> List<GridPoint> {
+  corners = ring.map(point => @grid.nearest(point))
+  first = corners.first() else return []
+  var moved = @move_path(corners + [first], way)
+
+  // That has come back to its start, unless it shrank to one point.
+  if moved.size > 1 { _ = moved.pop() }
+  if corners.size > 1 and corners.last() == first { moved.push(moved[0]) }
+  moved
+}
+
+fn twice_area(ring: [GridPoint]) -> i128 {
+  var total: i128 = 0
+  for i in 2..ring.size { total += turn(ring[0], ring[i - 1], ring[i]) }
+  total.abs()
+}
+
+fn Warp.draw(self, path: [GridPoint]) -> List<Point> { path.map(at => @grid.point(at)) }
 
 // Each edge is moved alone, so its points don't depend on what else lists it.
 fn Warp.move_path(self, path: [GridPoint], way: Way) -> List<GridPoint> {

@@ -1,14 +1,14 @@
 // Carries points, lines and polygons through the warp of one small map, and back.
 
-import cartogram { Cartogram, Options, Point }
+import cartogram { Cartogram, Point, Polygon }
 import /src/sketch { page, region, ring }
-import ./plain { Edge, distance, edges, holds, line_edges }
+import ./plain { Edge, area, distance, edges, holds, line_edges, signed_area }
 
 const hair = 0.00001
 
-fn west_and_east(west: F64 = 300.0, options: Options = Options {}) -> Cartogram {
+fn west_and_east(west: F64 = 300.0) -> Cartogram {
   regions = [region("West", "3,4 5,4 5,6 3,6", west), region("East", "5,4 7,4 7,6 5,6", 100.0)]
-  cartogram.resize(regions, page, options)
+  cartogram.resize(regions, page)
 }
 
 fn at(x: F64, y: F64) -> Point { Point { x, y } }
@@ -135,4 +135,84 @@ test "a line along a border gets about as many points as the border, even after 
   border = map.regions[1].polygons[0].outline
   expect only(map.warp.carry_line(ring("5,4 7,4 7,6 5,6 5,4"))).size < 2 * border.size
   expect only(map.warp.carry_line_back(border)).size < 2 * border.size
+}
+
+fn polygon(text: Str) -> Polygon { region("", text).polygons[0] }
+
+// Returns the points of a ring from one of them to a later one.
+fn run(points: [Point], from: Point, to: Point) -> List<Point> {
+  (start, end) = (points.find(from), points.find(to))
+  copy points[(start else panic("it's a corner"))..=(end else panic("it's a corner"))]
+}
+
+test "districts keep their form, share their edge and add up to their region" {
+  map = west_and_east()
+  left = map.warp.carry_polygon(polygon("3,4 3,6 4,6 4,4"))
+  right = map.warp.carry_polygon(polygon("5,4 5,6 4,6 4,4 5,4"))
+  (open, closed) = (left.polygon.outline, right.polygon.outline)
+  expect open[0] == there(map, at(3.0, 4.0)) and open.last() != open[0] and signed_area(open) < 0.0
+  expect closed[0] == there(map, at(5.0, 4.0)) and closed.last() == closed[0]
+  expect signed_area(closed) > 0.0
+
+  (top, bottom) = (there(map, at(4.0, 6.0)), there(map, at(4.0, 4.0)))
+  expect run(open, top, bottom).size > 2 and run(open, top, bottom) == run(closed, top, bottom)
+  expect (left.area + right.area).is_near(map.regions[0].area, 1e-9)
+}
+
+test "a closing edge is carried like any other, whichever way it runs" {
+  map = west_and_east()
+  given = ring(each("4,4 5,4 5,6 4,6", "4,6 5,6 5,4 4,4"))
+  outline = map.warp.carry_polygon(Polygon { outline: given }).polygon.outline
+  expect outline + [outline[0]] == only(map.warp.carry_line(given + [given[0]]))
+}
+
+test "a polygon's area is its outline's, less its holes'" {
+  map = west_and_east()
+  sea = map.warp.carry_polygon(polygon("0,0 10,0 10,10 0,10 / 3,4 5,4 5,6 3,6"))
+  expect sea.area.is_near(100.0 - map.regions[0].area, 1e-9)
+  expect sea.area.is_near(area([sea.polygon]), 1e-12)
+}
+
+test "a resized region is carried back to where it was" {
+  map = west_and_east()
+  east = map.warp.carry_polygon_back(map.regions[1].polygons[0])
+  square = edges([polygon("5,4 7,4 7,6 5,6")])
+  for edge in edges([east.polygon]) {
+    expect square.any(side => side.distance(edge.a) <= hair and side.distance(edge.b) <= hair)
+  }
+
+  expect east.area.is_near(4.0, 1e-9)
+}
+
+test "a polygon with a point outside the frame is refused, and the first is given" {
+  map = west_and_east()
+  for text in ["9,4 11,5 9,6", "9,4 11,5 12,6 / 13,5", "1,1 9,1 9,9 / 5,4 11,5 6,5"] {
+    expect map.warp.carry_polygon(polygon(text)) fails :outside_frame(it) and it == at(11.0, 5.0)
+    expect map.warp.carry_polygon_back(polygon(text)) fails :outside_frame(it)
+      and it == at(11.0, 5.0)
+  }
+}
+
+test "a polygon with a coordinate that isn't finite is refused" {
+  map = west_and_east()
+  bad = ring("1,1 2,1") + [at(2.0, each(F64.nan(), F64.infinity()))]
+  for it in [Polygon { outline: bad }, Polygon { outline: ring("0,0 9,0 9,9"), holes: [bad] }] {
+    expect map.warp.carry_polygon(it) fails :not_finite(_)
+    expect map.warp.carry_polygon_back(it) fails :not_finite(_)
+  }
+}
+
+test "a ring that has repeats or no area keeps its form" {
+  map = west_and_east(100.0)
+  (given, expected) = each(
+    ("", ""),
+    ("2,2", "2,2"),
+    ("2,2 2,2 2,2", "2,2 2,2"),
+    ("2,2 3,3", "2,2 3,3"),
+    ("2,2 2,2 3,2 3,2 3,3 2,2 2,2", "2,2 3,2 3,3 2,2"),
+    ("2,2 3,2 3,3 2,2.000000000000001", "2,2 3,2 3,3 2,2"),
+  )
+
+  carried = map.warp.carry_polygon(polygon("{given} / {given}"))
+  expect carried.polygon == polygon("{expected} / {expected}") and carried.area == 0.0
 }
