@@ -2,7 +2,7 @@
 
 import cartogram { Frame, Options, Point, Polygon, Region }
 import random
-import ./plain { area, edges, holds }
+import ./plain { Edge, area, distance, edges, holds, line_edges }
 
 fn square_frame(low: F64, high: F64) -> Frame {
   Frame { min: Point { x: low, y: low }, max: Point { x: high, y: high } }
@@ -92,4 +92,40 @@ test "a target that can't be reached is reported as it is" {
   map = cartogram.resize(halves(1.0, 2.0, 1e-30, 1.0), square_frame(0.0, 3.0), options)
   expect map.ending == :stalled
   expect map.regions[0].error > 1.0 and map.regions[1].error.abs() < 0.01
+}
+
+test "any line in any square frame is refused, or else stays in the frame" (
+  low: F64,
+  high: F64,
+  line: List<Point>,
+) {
+  frame = square_frame(low, high)
+  map = cartogram.resize(halves(low, high, 1.0, 4.0), frame, Options { detail: 4 }) catch _ {
+    return
+  }
+
+  through = [frame.min] + line + [frame.max]
+  pieces = (map.warp.carry_line(through) + map.warp.carry_line_back(through)) catch _ {
+    expect line.any(point => not (point.x.is_finite() and point.y.is_finite()))
+    return
+  }
+
+  expect pieces.all(piece => piece.size >= 2 and piece.all(point => frame.has(point)))
+}
+
+test "the units and the origin don't matter to a line" {
+  (low, high) = each((0.0, 1e-100), (-1e100, 1e100), (5e6, 5000000.01), (-180.0, -179.0))
+  map = cartogram.resize(halves(low, high, 1.0, 4.0), square_frame(low, high), Options {
+    detail: 8,
+  })
+
+  hair = (high - low) / 1e6
+  road = Edge { a: Point { x: low, y: high }, b: Point { x: high, y: low } }
+  [piece] = map.warp.carry_line([road.at(-1.0), road.at(2.0)]) else panic("it crosses once")
+  for i in 1..100 {
+    place = road.at(F64(i) / 100.0)
+    spot = map.warp.carry(place) else panic("it's in the frame")
+    expect line_edges(piece).any(edge => edge.distance(spot) <= hair)
+    expect map.warp.carry_back(spot) is some(origin) and distance(origin, place) <= hair
+  }
 }

@@ -68,6 +68,18 @@ pub fn Edge.at(self, share: F64) -> Point {
   Point { x: @a.x + share * (@b.x - @a.x), y: @a.y + share * (@b.y - @a.y) }
 }
 
+// Returns the share of the way along an edge at which another crosses it.
+pub fn Edge.crossing(self, other: Edge) -> F64? {
+  (before, after) = (other.offset(@a), other.offset(@b))
+  if (before > 0.0) == (after > 0.0) { return none }
+  if (@offset(other.a) > 0.0) == (@offset(other.b) > 0.0) { return none }
+  before / (before - after)
+}
+
+fn Edge.offset(self, point: Point) -> F64 {
+  (@b.x - @a.x) * (point.y - @a.y) - (@b.y - @a.y) * (point.x - @a.x)
+}
+
 // Each edge's ends are in order, so one that two rings share is equal in both.
 pub fn edges(polygons: [Polygon]) -> List<Edge> {
   var all = List<Edge>()

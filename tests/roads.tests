@@ -1,0 +1,229 @@
+// Checks the rules for carried lines and polygons on random maps, both there and back.
+
+import cartogram { Cartogram, Frame, Options, Point, Polygon, Region }
+import random { Rng }
+import ./atlases { atlas, atlas_frame }
+import ./plain { Edge, area, distance, edges, holds, line_edges }
+import ./quilts { quilt, quilt_size }
+
+// A quilt fills its frame, and an atlas has a sea round it.
+type Source = quilt | atlas
+
+// A warp in one of its directions, and each region's polygons at its start and its end.
+data Journey {
+  map: Cartogram,
+  frame: Frame,
+  is_back: Bool,
+  before: List<List<Polygon>>,
+  after: List<List<Polygon>>,
+}
+
+fn Journey.new(source: Source, seed: Int, is_back: Bool) -> Journey {
+  size = F64(quilt_size)
+  (regions, frame) = match source {
+    :quilt =>
+      (quilt(seed), Frame { min: Point { x: 0.0, y: 0.0 }, max: Point { x: size, y: size } })
+    :atlas => (atlas(seed).regions, atlas_frame)
+  }
+
+  max_steps = if source == :atlas { 4 } else { 200 }
+  map = cartogram.resize(regions, frame, Options { max_steps, on_missing: :keep_area, detail: 8 })
+  (ground, resized) = (regions.map(it => it.polygons), map.regions.map(it => it.polygons))
+  (before, after) = if is_back { (resized, ground) } else { (ground, resized) }
+  Journey { map, frame, is_back, before, after }
+}
+
+fn Journey.hair(self) -> F64 { @frame.max.x / 1e6 }
+
+fn Journey.point(self, point: Point, is_back: Bool) -> Point {
+  moved = if is_back { @map.warp.carry_back(point) } else { @map.warp.carry(point) }
+  moved else panic("it's in the frame")
+}
+
+fn Journey.carry(self, point: Point) -> Point { @point(point, @is_back) }
+fn Journey.undo(self, point: Point) -> Point { @point(point, not @is_back) }
+
+// Returns how far off a point may be once it's carried. That's a hair, or where the warp stretches
+// more than a thousandfold, a hair for each thousandfold.
+fn Journey.margin(self, point: Point, is_back: Bool) -> F64 {
+  (moved, step) = (@point(point, is_back), @hair() / 1000.0)
+  var margin = @hair()
+  for (dx, dy) in [(step, 0.0), (-step, 0.0), (0.0, step), (0.0, -step)] {
+    beside = Point { x: point.x + dx, y: point.y + dy }
+    if @frame.has(beside) {
+      margin = max(margin, distance(@point(beside, is_back), moved))
+    }
+  }
+
+  margin
+}
+
+fn Journey.carry_margin(self, point: Point) -> F64 { @margin(point, @is_back) }
+fn Journey.undo_margin(self, point: Point) -> F64 { @margin(point, not @is_back) }
+
+fn Journey.pieces(self, line: [Point]) -> List<List<Point>> {
+  if @is_back { @map.warp.carry_line_back(line) } else { @map.warp.carry_line(line) }
+}
+
+fn Journey.line(self, line: [Point]) -> List<Point> {
+  [piece] = @pieces(line) else panic("a line in the frame has one piece")
+  piece
+}
+
+fn Journey.polygon(self, polygon: Polygon) -> cartogram.CarriedPolygon {
+  if @is_back { @map.warp.carry_polygon_back(polygon) } else { @map.warp.carry_polygon(polygon) }
+}
+
+fn Journey.anywhere(self, edit rng: Rng) -> Point {
+  exact(Point { x: @frame.max.x * rng.float(), y: @frame.max.y * rng.float() })
+}
+
+// The plain geometry is exact only for coordinates that have a limited number of bits.
+fn exact(point: Point) -> Point {
+  Point { x: point.x.ldexp(50).floor().ldexp(-50), y: point.y.ldexp(50).floor().ldexp(-50) }
+}
+
+// Edges between such places often go through corners, and along borders or the frame's sides.
+fn Journey.landmark(self, edit rng: Rng) -> Point {
+  if rng.chance(0.5) {
+    outline = @before[rng.below(@before.size)][0].outline
+    return outline[rng.below(outline.size)]
+  }
+
+  Point { x: @frame.max.x * F64(rng.below(5)) / 4.0, y: @frame.max.y * F64(rng.below(5)) / 4.0 }
+}
+
+test "a point comes back to where it began" (source: Source, seed: Int, is_back: Bool) {
+  journey = Journey(source, seed, is_back)
+  var rng = random.new(seed)
+  for _ in 0..50 {
+    for point in [journey.anywhere(edit rng), journey.landmark(edit rng)] {
+      moved = journey.carry(point)
+      expect journey.frame.has(moved)
+      expect distance(journey.undo(moved), point) <= journey.undo_margin(moved)
+    }
+  }
+}
+
+test "an edge is carried where its points are, with no detours" (
+  source: Source,
+  seed: Int,
+  is_back: Bool,
+) {
+  journey = Journey(source, seed, is_back)
+  var rng = random.new(seed)
+  for i in 0..6 {
+    a = if i == 0 { journey.anywhere(edit rng) } else { journey.landmark(edit rng) }
+    b = journey.landmark(edit rng)
+    if a != b { expect_true_course(journey, Edge { a, b }) }
+  }
+}
+
+fn expect_true_course(journey: Journey, edge: Edge) {
+  line = journey.line([edge.a, edge.b])
+  expect line.first() == journey.carry(edge.a) and line.last() == journey.carry(edge.b)
+  expect line.all(point => journey.frame.has(point))
+  expect journey.line([edge.b, edge.a]) == line.reversed()
+
+  // Places on the edge land on the line, in order.
+  stretches = line_edges(line)
+  var reached = 0
+  for i in 0..=64 {
+    place = edge.at(F64(i) / 64.0)
+    (spot, margin) = (journey.carry(place), journey.carry_margin(place))
+    reached += stretches[reached..].find_where(it => it.distance(spot) <= margin)
+      else panic("a place on the edge missed the line")
+  }
+
+  // Places on the line came from the edge, in order.
+  var farthest = 0.0
+  for stretch in stretches {
+    expect stretch.a != stretch.b
+    for spot in [stretch.at(0.5), stretch.b] {
+      (origin, margin) = (journey.undo(spot), journey.undo_margin(spot))
+      expect edge.distance(origin) <= margin
+      expect distance(edge.a, origin) + margin >= farthest
+      farthest = max(farthest, distance(edge.a, origin) - margin)
+    }
+  }
+}
+
+test "a road passes through the same regions in the same order" (
+  source: Source,
+  seed: Int,
+  is_back: Bool,
+) {
+  journey = Journey(source, seed, is_back)
+  var rng = random.new(seed)
+  road = List.filled_by(4, _ => journey.anywhere(edit rng))
+  expect itinerary(journey.line(road), journey.after) == itinerary(road, journey.before)
+}
+
+// Returns the regions that a line passes through, with none for a lake or the sea.
+fn itinerary(line: [Point], regions: [List<Polygon>]) -> List<Int?> {
+  borders = regions.flat_map(polygons => edges(polygons))
+  var passed = List<Int?>(), is_known = false
+  for edge in line_edges(line) {
+    crossings = borders.filter_map(border => edge.crossing(border))
+    if is_known and crossings.is_empty() { continue }
+
+    is_known = crossings.is_empty()
+    shares = (crossings + [0.0, 1.0]).sorted_by(it => it)
+    for i in 1..shares.size {
+      if shares[i] == shares[i - 1] { continue }
+      spot = exact(edge.at((shares[i - 1] + shares[i]) / 2.0))
+      passed.push(regions.find_where(polygons => holds(polygons, spot)))
+    }
+  }
+
+  passed.dedup()
+  passed
+}
+
+test "a district that follows a region's borders comes out on them" (
+  source: Source,
+  seed: Int,
+  is_back: Bool,
+) {
+  journey = Journey(source, seed, is_back)
+  index = random.new(seed).below(journey.before.size)
+  for i, given in journey.before[index] {
+    (carried, expected) = (journey.polygon(given), journey.after[index][i])
+    expect carried.area.is_near(area([carried.polygon]), 1e-12)
+    expect carried.area.is_near(area([expected]), 1e-6)
+    expect carried.polygon.outline[0] == journey.carry(given.outline[0])
+
+    (actual, borders) = (edges([carried.polygon]), edges([expected]))
+    for edge in actual.filter(it => it.a != it.b) {
+      for spot in [edge.a, edge.at(0.5)] {
+        margin = journey.carry_margin(journey.undo(spot))
+        expect borders.any(border => border.distance(spot) <= margin)
+      }
+    }
+  }
+}
+
+test "an edge has the same points in any line, even where the frame cuts it" (
+  seed: Int,
+  is_back: Bool,
+) {
+  journey = Journey(:quilt, seed, is_back)
+  var rng = random.new(seed)
+  river = List.filled_by(8, _ => {
+    inside = journey.anywhere(edit rng)
+    Point { x: 1.5 * inside.x - 4.0, y: 1.5 * inside.y - 4.0 }
+  })
+
+  var expected = List<List<Point>>()
+  for edge in line_edges(river) {
+    for piece in journey.pieces([edge.b, edge.a]) {
+      if expected.is_empty() or not journey.frame.has(edge.a) { expected.push([]) }
+      edit last = expected[expected.size - 1]
+      last.extend(piece.reversed())
+      last.dedup()
+    }
+  }
+
+  expect journey.pieces(river) == expected
+  expect expected.all(piece => piece.all(point => journey.frame.has(point)))
+}
