@@ -1,10 +1,13 @@
-// Resizes a map the size of a large country's counties, and carries many points through its warp.
+// Resizes a map the size of a large country's counties, and carries points and roads through it.
 
-import cartogram { Frame, Point, Polygon, Region }
-import random
+import cartogram { Frame, Point, Polygon, Region, Warp }
+import math { tau }
+import random { Rng }
 
 const counties_across = 55
 const points_per_side = 8
+const road_count = 1000
+const points_per_road = 100
 
 // Bends a square lattice, so that its borders wiggle.
 fn lattice_point(column: Int, row: Int) -> Point {
@@ -25,6 +28,40 @@ fn county(column: Int, row: Int) -> Polygon {
   }
 
   Polygon { outline }
+}
+
+// Returns a winding road that's about five counties long.
+fn local_road(edit rng: Rng) -> List<Point> {
+  var at = Point { x: F64(counties_across) * rng.float(), y: F64(counties_across) * rng.float() }
+  var road = List<Point>(), heading = tau * rng.float()
+  for _ in 0..points_per_road {
+    road.push(at)
+    heading += 0.3 * rng.normal()
+    at = Point { x: at.x + 0.05 * heading.cos(), y: at.y + 0.05 * heading.sin() }
+  }
+
+  road
+}
+
+// Says whether every road came out in one piece that has its own points, in good time.
+fn carry_roads(warp: Warp, roads: [List<Point>], is_back: Bool) -> Bool {
+  start = Clock.monotonic()
+  carried =
+    roads.map(road => if is_back { warp.carry_line_back(road) } else { warp.carry_line(road) })
+  time = Clock.monotonic() - start
+
+  points = carried.sum(pieces => pieces.sum(piece => piece.size))
+  way: Str = if is_back { "back" } else { "there" }
+  Console.print("carried {roads.size} roads {way} in {time}, and got {points} points")
+  for i, road in roads {
+    [piece] = carried[i] else return false
+    for point in road {
+      moved = if is_back { warp.carry_back(point) } else { warp.carry(point) }
+      if not piece.has(moved else return false) { return false }
+    }
+  }
+
+  time < 60s
 }
 
 fn main() -> u8 {
@@ -54,5 +91,8 @@ fn main() -> u8 {
 
   Console.print("{map.ending} after {map.total_errors.size - 1} steps, in {resized - start}")
   Console.print("carried every corner in {Clock.monotonic() - resized}, and {strays} strayed")
-  if map.ending == :within_tolerance and strays == 0 { 0 } else { 1 }
+
+  roads = List.filled_by(road_count, _ => local_road(edit rng))
+  are_roads_sound = carry_roads(map.warp, roads, false) and carry_roads(map.warp, roads, true)
+  if map.ending == :within_tolerance and strays == 0 and are_roads_sound { 0 } else { 1 }
 }
