@@ -1,7 +1,7 @@
 // Resizes an imaginary island's provinces by population. It prints an SVG picture of the island
 // before and after, and logs how close each province came.
 
-import cartogram { Frame, Options, Point, Polygon, Region }
+import cartogram { Cartogram, Frame, Options, Point, Polygon, Region, Warp }
 import markup
 
 const frame = Frame { min: Point { x: 0.0, y: 0.0 }, max: Point { x: 500.0, y: 400.0 } }
@@ -71,6 +71,18 @@ fn island() -> List<Province> {
   ]
 }
 
+// It rises in the Fells, and its channel runs out through the sea and off the map.
+fn river() -> List<Point> {
+  points("125,110 185,115 205,160 255,165 270,215 310,215 340,245 400,250 540,230")
+}
+
+fn grid() -> List<List<Point>> {
+  var lines = List<List<Point>>()
+  for x in 25..500 by 25 { lines.push([at(x, 0), at(x, 400)]) }
+  for y in 25..400 by 25 { lines.push([at(0, y), at(500, y)]) }
+  lines
+}
+
 fn main() {
   provinces = island()
   regions = provinces.map(province => Region {
@@ -89,11 +101,9 @@ fn main() {
 
   for name in map.missing { Log.line("{name} has no value, and so kept its area") }
 
-  before = draw(provinces, regions.map(it => it.polygons), point => point)
-  after = draw(provinces, map.regions.map(it => it.polygons), point => {
-    map.warp.carry(point) else panic("only points of the frame are drawn")
-  })
-
+  // A map that takes no steps moves nothing, but its warp still cuts lines at the frame.
+  ground = cartogram.resize(regions, frame, Options { on_missing: :keep_area, max_steps: 0 })
+  (before, after) = (draw(provinces, ground), draw(provinces, map))
   picture: Html = """
     <svg xmlns="http://www.w3.org/2000/svg" viewBox="0 0 1020 400" font-family="sans-serif" font-size="13">
     <g>{before}</g><g transform="translate(520)">{after}</g>
@@ -102,35 +112,34 @@ fn main() {
   Console.print(picture.text())
 }
 
-// Draws the provinces, with a grid and towns that are moved by `carry`.
-fn draw(provinces: [Province], shapes: [List<Polygon>], carry: fn(Point) -> Point) -> List<Html> {
+// Draws the provinces, with a grid, a river and towns that are carried through the map's warp.
+fn draw(provinces: [Province], map: Cartogram) -> List<Html> {
   var parts: List<Html> = ["<rect width='500' height='400' fill='#e3f0f7'/>"]
   for i, province in provinces {
-    outline = shapes[i].flat_map(it => it.rings()).map(ring => "{path(ring)}Z").join("")
+    rings = map.regions[i].polygons.flat_map(it => it.rings())
+    outline = rings.map(ring => "{path(ring)}Z").join("")
     color: Str = if province.population is none { "#ccc" } else { colors[i] }
     parts.push("<path d='{outline}' fill='{color}' fill-rule='evenodd' stroke='#444'/>")
   }
 
-  // A straight line comes out curved, so it's carried as many points.
-  var lines = ""
-  for x in 25..500 by 25 {
-    lines.add(path(List.filled_by(201, i => carry(at(x, 2 * i)))))
-  }
-
-  for y in 25..400 by 25 {
-    lines.add(path(List.filled_by(251, i => carry(at(2 * i, y)))))
-  }
-
+  lines = grid().map(line => carried_path(line, map.warp)).join("")
   parts.push("<path d='{lines}' fill='none' stroke='#246' stroke-opacity='0.15'/>")
 
+  course = carried_path(river(), map.warp)
+  parts.push("<path d='{course}' fill='none' stroke='#27b' stroke-width='2'/>")
+
   for province in provinces {
-    town = carry(province.town)
+    town = map.warp.carry(province.town) else panic("the towns are in the frame")
     (x, y) = (town.x.to_fixed(1), town.y.to_fixed(1))
     parts.push("<circle cx='{x}' cy='{y}' r='2.5'/>")
     parts.push("<text x='{x}' y='{y}' dy='-6' text-anchor='middle'>{province.name}</text>")
   }
 
   parts
+}
+
+fn carried_path(line: [Point], warp: Warp) -> Text {
+  warp.carry_line(line).map(piece => path(piece)).join("")
 }
 
 fn path(points: [Point]) -> Text {
