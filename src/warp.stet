@@ -8,6 +8,8 @@ import ./mesh { Mesh }
 import ./shapes { CarriedPolygon, CarryProblem, Frame, Point, Polygon }
 import ./step { is_unfolded }
 import ./straighten { straighten }
+import ./terms/area { shoelace }
+import ./terms/carrying { is_corner, is_finite_line, is_inside }
 import ./terms/rounds { Round }
 
 // Rounding to the grid leaves kinks of up to this many cells in a path. They're straightened after
@@ -73,22 +75,40 @@ pub fn Warp.carry_back(self, point: Point) -> Point? {
 // Returns where a line of the original map ended up, with points added where the warp bends it.
 // It's cut at the frame's sides, and these are the pieces that are inside, in order.
 pub fn Warp.carry_line(self, line: [Point]) -> List<List<Point>> fails CarryProblem {
+  claim succeeds == is_finite_line(line)
+  claim if succeeds {
+    every piece in result { piece.size >= 2 }
+  }
+
   @move_line(line, :there)
 }
 
 // Returns where a line on the cartogram came from, in pieces as for `carry_line`.
 pub fn Warp.carry_line_back(self, line: [Point]) -> List<List<Point>> fails CarryProblem {
+  claim succeeds == is_finite_line(line)
+  claim if succeeds {
+    every piece in result { piece.size >= 2 }
+  }
+
   @move_line(line, :back)
 }
 
 // Returns where a polygon of the original map ended up, and its area there. Each ring is carried as
 // a line, and keeps its direction, its starting corner and whether it repeats its first point.
 pub fn Warp.carry_polygon(self, polygon: Polygon) -> CarriedPolygon fails CarryProblem {
+  claim succeeds == is_inside(polygon, @frame)
+  claim if fails :outside_frame(at) { is_corner(at, polygon) and not @frame.has(at) }
+  claim if succeeds { result.polygon.holes.size == polygon.holes.size }
+
   @move_polygon(polygon, :there)
 }
 
 // Returns where a polygon on the cartogram came from, and its area on the ground.
 pub fn Warp.carry_polygon_back(self, polygon: Polygon) -> CarriedPolygon fails CarryProblem {
+  claim succeeds == is_inside(polygon, @frame)
+  claim if fails :outside_frame(at) { is_corner(at, polygon) and not @frame.has(at) }
+  claim if succeeds { result.polygon.holes.size == polygon.holes.size }
+
   @move_polygon(polygon, :back)
 }
 
@@ -114,6 +134,16 @@ fn Warp.move_line(self, line: [Point], way: Way) -> List<List<Point>> fails Carr
 }
 
 fn Warp.move_polygon(self, polygon: Polygon, way: Way) -> CarriedPolygon fails CarryProblem {
+  // The area is that of the rings that come back.
+  claim if succeeds {
+    outer = @move_ring(polygon.outline, way)
+    inner = polygon.holes.map(hole => @move_ring(hole, way))
+    enclosed = shoelace(outer).abs() - inner.sum(hole => shoelace(hole).abs())
+    identical(result.polygon.outline, @draw(outer))
+      and identical(result.polygon.holes, inner.map(hole => @draw(hole)))
+      and identical(result.area, @grid.area(F64(enclosed) / 2.0))
+  }
+
   check_ring(polygon.outline, @frame)
   for hole in polygon.holes { check_ring(hole, @frame) }
 
@@ -145,8 +175,15 @@ fn Warp.move_ring(self, ring: [Point], way: Way) -> List<GridPoint> {
 }
 
 fn twice_area(ring: [GridPoint]) -> i128 {
+  claim result == shoelace(ring).abs()
+
   var total: i128 = 0
-  for i in 2..ring.size { total += turn(ring[0], ring[i - 1], ring[i]) }
+  for i in 2..ring.size {
+    invariant total == shoelace(ring.first_items(i))
+
+    total += turn(ring[0], ring[i - 1], ring[i])
+  }
+
   total.abs()
 }
 
@@ -164,6 +201,12 @@ fn Warp.move_path(self, path: [GridPoint], way: Way) -> List<GridPoint> {
 fn Warp.move_edge(self, from: GridPoint, to: GridPoint, way: Way) -> List<GridPoint> {
   if (from.x, from.y) <= (to.x, to.y) { return @trace_edge(from, to, way) }
   @trace_edge(to, from, way).reversed()
+}
+
+// An edge gets the same points whichever way it runs.
+pub proof fn edges_run_either_way(warp: Warp, a: GridPoint, b: GridPoint, way: Way) {
+  require a != b
+  claim warp.move_edge(a, b, way) == warp.move_edge(b, a, way).reversed()
 }
 
 fn Warp.trace_edge(self, from: GridPoint, to: GridPoint, way: Way) -> List<GridPoint> {
