@@ -2,6 +2,7 @@
 
 import cartogram { Cartogram, Frame, Options, Point, Polygon, Region }
 import random { Rng }
+import /src/sketch { page, region, ring }
 import ./atlases { atlas, atlas_frame }
 import ./plain { Edge, area, distance, edges, holds, line_edges }
 import ./quilts { quilt, quilt_size }
@@ -27,7 +28,11 @@ fn Journey.new(source: Source, seed: Int, is_back: Bool) -> Journey {
   }
 
   max_steps = if source == :atlas { 4 } else { 200 }
-  map = cartogram.resize(regions, frame, Options { max_steps, on_missing: :keep_area, detail: 8 })
+  Journey.of(regions, frame, Options { max_steps, on_missing: :keep_area, detail: 8 }, is_back)
+}
+
+fn Journey.of(regions: [Region], frame: Frame, options: Options, is_back: Bool) -> Journey {
+  map = cartogram.resize(regions, frame, options)
   (ground, resized) = (regions.map(it => it.polygons), map.regions.map(it => it.polygons))
   (before, after) = if is_back { (resized, ground) } else { (ground, resized) }
   Journey { map, frame, is_back, before, after }
@@ -119,6 +124,17 @@ test "an edge is carried where its points are, with no detours" (
   }
 }
 
+test "where the ground is squeezed a millionfold or more, each thousandfold costs at most a hair" {
+  set_time_limit(120s)
+  speck = "4,4 4.003,4 4.003,4.003 4,4.003"
+  strip: List<Region> = [region("a", "3,4 5,4 5,6 3,6", 1e6), region("b", "5,4 7,4 7,6 5,6")]
+  enclave: List<Region> = [region("land", "2,2 8,2 8,8 2,8 / {speck}"), region("speck", speck)]
+  journey = Journey.of(each(strip, enclave), page, Options { detail: 8 }, each(false, true))
+  for edge in line_edges(ring("1,4.001 9,4.002 5,4 7,4 6,9 4.001,4.001 5,6")) {
+    expect_true_course(journey, edge)
+  }
+}
+
 fn expect_true_course(journey: Journey, edge: Edge) {
   line = journey.line([edge.a, edge.b])
   expect line.first() == journey.carry(edge.a) and line.last() == journey.carry(edge.b)
@@ -157,6 +173,16 @@ test "a road passes through the same regions in the same order" (
   var rng = random.new(seed)
   road = List.filled_by(4, _ => journey.anywhere(edit rng))
   expect itinerary(journey.line(road), journey.after) == itinerary(road, journey.before)
+}
+
+test "straight roads meet the right regions under the default options" {
+  set_time_limit(120s)
+  journey = Journey.of(atlas(1).regions, atlas_frame, Options {}, each(false, true))
+  var rng = random.new(1)
+  for _ in 0..20 {
+    road = List.filled_by(2, _ => journey.anywhere(edit rng))
+    expect itinerary(journey.line(road), journey.after) == itinerary(road, journey.before)
+  }
 }
 
 // Returns the regions that a line passes through, with none for a lake or the sea.
