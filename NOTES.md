@@ -3,6 +3,7 @@
 ## Open questions
 - **Should a closed line that's cut be joined up at its start?** If it starts inside the frame and leaves it, its last piece ends where its first begins. They come back as two, since joining them would put the line's points out of order.
 - **What is the area of a polygon that crosses itself, or whose holes aren't inside it?** It's carried like any other. Each ring counts for the size of its signed area, so the loops of a figure eight offset each other, and holes that outweigh their outline give less than zero. The alternative is to refuse it.
+- **Is it enough to warn of frames that are tiny for their distance from zero?** Beyond about a million times a frame's size, floats are so coarse that a hair is lost with less than a thousandfold stretch. At 0.01 wide and 5,000,000 out, a round trip missed by 6 hairs on a map whose values were 100 to 1. No method could avoid that without changing what `carry` returns, so README.md says to subtract an origin.
 
 ## Rules that must always hold
 1. Regions that shared a border still share exactly the same border points.
@@ -33,6 +34,7 @@
 - An edge gets the same points in every line or ring that lists it, whichever way it runs.
 - `snap` doesn't apply to what's carried. Points count as repeats only if the grid can't tell them apart, so a ring that's closed but for rounding noise comes back closed, and a piece within one cell has no length.
 - A point that's carried there and back, or back and there, ends within a hair of where it began.
+- Where the warp stretches or squeezes more than a thousandfold, each of those hairs is one for each thousandfold.
 
 ### Settled by the owner
 - A missing value makes the call fail, and every such region is named. A caller can ask to carry on, and those regions then keep the area that they had.

@@ -16,7 +16,7 @@ import ./terms/rounds { Round }
 // each stage, since along a border, each would cross more triangles in the next, and so multiply.
 const slack = 2.0
 
-// There is from the ground to the cartogram.
+// The way there leads from the ground to the cartogram.
 type Way = there | back
 
 // One round of steps, which took the mesh's points to `moved`, and each triangle evenly with them.
