@@ -1,4 +1,3 @@
-import arrays
 import ./sketch { page, ring }
 
 fn parts(text: Str) -> List<List<Point>> { text.split('+').map(part => ring(part)) }
@@ -39,7 +38,7 @@ test "any edge is cut at the same points of the frame, whichever way it runs" (a
 type Place = Int where -2 <= it <= 7
 
 test "an edge keeps just the places on it that are in the frame" (ends: [Place; 4]) {
-  [ax, ay, bx, by] = arrays.map(ends, it => 2.0 * F64(it))
+  [ax, ay, bx, by] = ends.map(it => 2.0 * F64(it)) else panic("there are four")
   along = List.filled_by(257, i => {
     Point { x: ax + (bx - ax) * F64(i) / 256.0, y: ay + (by - ay) * F64(i) / 256.0 }
   })
