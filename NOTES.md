@@ -1,9 +1,8 @@
 # Notes
 
 ## Open questions
-- **Should a closed line that's cut be joined up at its start?** If it starts inside the frame and leaves it, its last piece ends where its first begins. They come back as two, since joining them would put the line's points out of order.
-- **What is the area of a polygon that crosses itself, or whose holes aren't inside it?** It's carried like any other. Each ring counts for the size of its signed area, so the loops of a figure eight offset each other, and holes that outweigh their outline give less than zero. The alternative is to refuse it.
-- **Is it enough to warn of frames that are tiny for their distance from zero?** Beyond about a million times a frame's size, floats are so coarse that a hair is lost with less than a thousandfold stretch. At 0.01 wide and 5,000,000 out, a round trip missed by 6 hairs on a map whose values were 100 to 1. No method could avoid that without changing what `carry` returns, so README.md says to subtract an origin.
+- **May a leeway change the regions that a line passes through?** Leaving out every point that the leeway allows would put a coast road through the land, or skip a region that a road clips. Rule 8 forbids that, and the ticket doesn't lift it, so such points stay. A line that runs along a border then keeps most of its points there, since any shortcut would pass through a region that it only skirted. The alternative is to widen rule 8's hair to the leeway.
+- **May a lighter polygon cross itself?** Rule 9 means that each edge is lightened alone, with no regard to the others. So lines or rings that come within twice the leeway of each other may cross, and a sliver that thin may turn inside out. Its points are still in order, and its area is that of what comes back.
 
 ## Rules that must always hold
 1. Regions that shared a border still share exactly the same border points.
@@ -14,8 +13,10 @@
 6. The areas and errors that I'm told are those of the shapes that I get.
 7. A point that I carry through the warp stays in its region, unless it's within `snap` of the border.
 8. A carried line passes through the same regions in the same order, in either direction of the warp, except where it's within a hair or `snap` of a border. A hair is a millionth of the frame's longer side.
-9. Districts that shared an edge still share exactly the same points along it.
+9. Districts that shared an edge still share exactly the same points along it, if they're carried with the same leeway.
 10. Nothing that's carried leaves the frame.
+11. A lighter line never strays from the full one by more than the leeway.
+12. My own points come back in order, each exactly where carrying it alone puts it.
 
 ## Other rules
 - Each ring keeps its direction, its starting corner and whether it repeats its first point. A point that's repeated straight away comes back once. In both cases, a point within `snap` counts as a repeat.
@@ -27,14 +28,20 @@
 - The same input always gives the same map.
 
 ### Carrying, there or back
-- A line's own points come back in order, each exactly where it's carried alone. Any other place on it lands within a hair of the returned line, which has no detours. Points are added where the warp bends it, so a map that took no steps adds none.
+- With no leeway, any place on a line lands within a hair of the returned line, which has no detours. Points are added where the warp bends it, so a map that took no steps adds none.
 - A line is cut at the frame's sides, which count as inside. The pieces come in order and run the same way, and one with no length is left out. A line that only touches a side from within stays in one piece.
 - A polygon's rings are carried as lines, with their closing edges, and keep their form as a region's do. A polygon with a point outside the frame is refused.
 - A coordinate that isn't finite is refused, even in a part of a line that's outside the frame. A refusal gives the first point at fault, taking the outline before the holes.
-- An edge gets the same points in every line or ring that lists it, whichever way it runs.
+- An edge gets the same points in every line or ring that lists it, whichever way it runs, given the same leeway.
 - `snap` doesn't apply to what's carried. Points count as repeats only if the grid can't tell them apart, so a ring that's closed but for rounding noise comes back closed, and a piece within one cell has no length.
 - A point that's carried there and back, or back and there, ends within a hair of where it began.
 - Where the warp stretches or squeezes more than a thousandfold, each of those hairs is one for each thousandfold.
+
+### Leeway
+- A leeway is given for one call, as a share of the frame's longer side, from 0 to 1. It's measured where the result lies. At 0, which is the default, no point is left out.
+- A lighter line or ring is the full one without most of its added points. Each point that's left out is within the leeway of the edge that replaces it. The ends where the frame cuts a line stay.
+- Rule 8 holds at any leeway. For that, a seam between a region's own polygons counts as a border too.
+- A polygon's area is that of the lighter polygon.
 
 ### Settled by the owner
 - A missing value makes the call fail, and every such region is named. A caller can ask to carry on, and those regions then keep the area that they had.
@@ -45,3 +52,6 @@
 - An island or a hole that's smaller than `snap` comes back as a point or a line, and nothing says so.
 - A point outside the frame isn't moved onto it, however close it is. So a longitude of 180.00000000000006 needs a wider frame.
 - A hole that's listed under the wrong polygon of its region is accepted, and comes back there. The areas are right if all of the region's rings are drawn as one shape.
+- A closed line that starts inside the frame and is cut isn't joined up at its start. Its last piece ends where its first begins.
+- A polygon that crosses itself, or whose holes aren't inside it, is carried like any other. Each ring counts for the size of its signed area, so the loops of a figure eight offset each other, and holes that outweigh their outline give less than zero.
+- In a frame that's more than about a million times its size from zero, floats are so coarse that a hair is lost with less than a thousandfold stretch. It's enough that README.md says to subtract an origin.
