@@ -10,6 +10,9 @@ const landmark_spacing = 8
 // triangles cover the frame exactly once at both ends, so the way back is a leg too.
 pub data Leg { mesh: read Mesh, before: [GridPoint], after: [GridPoint], landmarks: [u32] }
 
+// The part of a path's edge that's in one triangle. It may have no length.
+pub data Span { triangle: Int, from: GridPoint, to: GridPoint }
+
 // Returns some of the triangles, sorted by where they'd be if the mesh's points were at `points`.
 pub fn landmarks(mesh: Mesh, points: [GridPoint]) -> List<u32> {
   count = mesh.triangle_count().ceil_div(landmark_spacing)
@@ -34,7 +37,7 @@ pub fn Leg.carry_path(self, path: [GridPoint]) -> List<GridPoint> {
   for i in 1..path.size {
     (a, b) = (path[i - 1], path[i])
     while @exit(triangle, a, b) is some(side) {
-      carried.push(@carry_crossing(side, a, b))
+      carried.push(@crossing(side, a, b, @after))
       triangle = (@mesh.twin(side) else panic("the path is in the frame")) / 3
     }
 
@@ -42,6 +45,27 @@ pub fn Leg.carry_path(self, path: [GridPoint]) -> List<GridPoint> {
   }
 
   carried
+}
+
+// Cuts a path up where it passes from one triangle to another, and leaves it where it is.
+pub fn Leg.spans(self, path: [GridPoint]) -> List<Span> {
+  require not path.is_empty()
+
+  var spans = List<Span>(), triangle = @locate(path[0])
+  for i in 1..path.size {
+    (a, b) = (path[i - 1], path[i])
+    var from = a
+    while @exit(triangle, a, b) is some(side) {
+      to = @crossing(side, a, b, @before)
+      spans.push(Span { triangle, from, to })
+      from = to
+      triangle = (@mesh.twin(side) else panic("the path is in the frame")) / 3
+    }
+
+    spans.push(Span { triangle, from, to: b })
+  }
+
+  spans
 }
 
 // Returns the side by which the segment from a to b leaves a triangle that it meets, or none if it
@@ -56,11 +80,12 @@ fn Leg.exit(self, triangle: Int, a: GridPoint, b: GridPoint) -> Int? {
   none
 }
 
-// Carries the place where a segment crosses a side, which may be between grid points.
-fn Leg.carry_crossing(self, side: Int, a: GridPoint, b: GridPoint) -> GridPoint {
+// Finds the place where a segment crosses a side, which may be between grid points, and returns
+// where that would be if the mesh's points were at `points`.
+fn Leg.crossing(self, side: Int, a: GridPoint, b: GridPoint, points: [GridPoint]) -> GridPoint {
   (right, left) = (@mesh.from(side), @mesh.to(side))
   weights = [turn(a, b, @before[left]), -turn(a, b, @before[right])]
-  weighted_mean([@after[right], @after[left]], weights)
+  weighted_mean([points[right], points[left]], weights)
 }
 
 fn Leg.locate(self, point: GridPoint) -> Int {
