@@ -20,6 +20,7 @@ import ./src/terms/sharing { keeps_shared_borders, shared_borders_are_kept }
 import ./src/warp { final_borders, stages_of }
 
 pub type Point = shapes.Point
+pub type Share = shapes.Share
 pub type Frame = shapes.Frame
 pub type Polygon = shapes.Polygon
 pub type Region = shapes.Region
@@ -30,7 +31,6 @@ pub type OnMissing = targets.OnMissing
 pub type Ending = solver.Ending
 pub type Warp = warp.Warp
 
-pub type Share = F64 where 0.0 <= it <= 1.0
 pub type Detail = Int where it >= 1
 
 pub data Options {

@@ -2,6 +2,8 @@
 
 pub data Point { x: F64, y: F64 }
 
+pub type Share = F64 where 0.0 <= it <= 1.0
+
 // A rectangle that holds the map, both before and after it's resized.
 pub data Frame { min: Point, max: Point }
 

@@ -8,11 +8,24 @@ import ./nearby { distance_to_segment }
 pub fn straighten(path: [GridPoint], slack: F64) -> List<GridPoint> {
   require path.size >= 2
 
+  straighten_where(path, slack, _ => true)
+}
+
+// Does the same, but replaces a run of points by one edge only if `may_cut` allows it.
+pub fn straighten_where(
+  path: [GridPoint],
+  slack: F64,
+  may_cut: pure fn([GridPoint]) -> Bool,
+) -> List<GridPoint> {
+  require path.size >= 2
+
   var kept: List<GridPoint> = [path[0]], from = 0
   var ahead: List<Int> = [path.size - 1]
   while ahead.last() is some(to) {
     if farthest_between(path, from, to, slack) is some(bend) {
       ahead.push(bend)
+    } else if to - from > 1 and not may_cut(path[from..=to]) {
+      ahead.push((from + to) / 2)
     } else {
       kept.push(path[to])
       from = to

@@ -10,6 +10,12 @@ test "a path that goes out and comes back keeps its far end" {
   expect straighten(path, 2.0) == path
 }
 
+test "a run that mayn't be cut keeps more of its points" {
+  path = path_of([(0, 0), (10, 1), (20, 0), (30, 1), (40, 0)])
+  expect straighten_where(path, 2.0, run => run.size <= 3) == path_of([(0, 0), (20, 0), (40, 0)])
+  expect straighten_where(path, 2.0, _ => false) == path
+}
+
 test "each point that's dropped is near the edge that replaces it" (places: List<(u8, u8)>) {
   path = Set.of(path_of(places + [(0, 0), (9, 9)])).keys()
   slack = each(2.0, 40.0)

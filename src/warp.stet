@@ -5,16 +5,21 @@ import ./clip { clip }
 import ./grid { Grid, GridPoint, turn }
 import ./leg { Leg, landmarks }
 import ./mesh { Mesh }
-import ./shapes { CarriedPolygon, CarryProblem, Frame, Point, Polygon }
+import ./shapes { CarriedPolygon, CarryProblem, Frame, Point, Polygon, Share }
 import ./step { is_unfolded }
-import ./straighten { straighten }
+import ./straighten { straighten, straighten_where }
 import ./terms/area { shoelace }
 import ./terms/carrying { is_corner, is_finite_line, is_inside }
 import ./terms/rounds { Round }
+import ./zones { Chart, zones_of }
 
 // Rounding to the grid leaves kinks of up to this many cells in a path. They're straightened after
 // each stage, since along a border, each would cross more triangles in the next, and so multiply.
 const slack = 2.0
+
+// A line that's within this share of the frame's longer side of a border is on it. That's well over
+// what rounding moves it by, and is under a hair until the ground is squeezed a thousandfold.
+const border_margin = 1e-9
 
 // The way there leads from the ground to the cartogram.
 type Way = there | back
@@ -29,7 +34,15 @@ pub type Stage {
 }
   claim is_unfolded(@mesh, @moved)
 
-pub type Warp { frame: Frame, grid: Grid, stages: List<Stage>, finish: ProofOnly<Borders> }
+pub type Warp {
+  frame: Frame,
+  grid: Grid,
+  stages: List<Stage>,
+  // The zone of each triangle of the first stage, and of the last.
+  ground_zones: List<u32>,
+  cartogram_zones: List<u32>,
+  finish: ProofOnly<Borders>,
+}
 
 // These aren't methods, since a Warp's methods are the caller's too.
 pub spec fn final_borders(warp: Warp) -> Borders { warp.finish }
@@ -55,7 +68,9 @@ pub fn through(
   take stages: List<Stage>,
   finish: ProofOnly<Borders>,
 ) -> Warp {
-  Warp { frame, grid, stages, finish }
+  ground_zones = stages.first().map(stage => zones_of(stage.mesh)) else []
+  cartogram_zones = stages.last().map(stage => zones_of(stage.mesh)) else []
+  Warp { frame, grid, stages, ground_zones, cartogram_zones, finish }
 }
 
 // Returns where a point of the original map ended up, or none if it isn't in the frame.
@@ -74,42 +89,50 @@ pub fn Warp.carry_back(self, point: Point) -> Point? {
 
 // Returns where a line of the original map ended up, with points added where the warp bends it.
 // It's cut at the frame's sides, and these are the pieces that are inside, in order.
-pub fn Warp.carry_line(self, line: [Point]) -> List<List<Point>> fails CarryProblem {
+//
+// With a leeway, which is a share of the frame's longer side, most of the added points are left
+// out. The line strays by no more than that, and still passes through the same regions.
+pub fn Warp.carry_line(self, line: [Point], leeway: Share = 0.0) -> List<List<Point>>
+    fails CarryProblem {
   claim succeeds == is_finite_line(line)
   claim if succeeds {
     every piece in result { piece.size >= 2 }
   }
 
-  @move_line(line, :there)
+  @move_line(line, :there, leeway)
 }
 
-// Returns where a line on the cartogram came from, in pieces as for `carry_line`.
-pub fn Warp.carry_line_back(self, line: [Point]) -> List<List<Point>> fails CarryProblem {
+// Returns where a line on the cartogram came from, in pieces as for `carry_line`. The leeway is
+// measured on the ground.
+pub fn Warp.carry_line_back(self, line: [Point], leeway: Share = 0.0) -> List<List<Point>>
+    fails CarryProblem {
   claim succeeds == is_finite_line(line)
   claim if succeeds {
     every piece in result { piece.size >= 2 }
   }
 
-  @move_line(line, :back)
+  @move_line(line, :back, leeway)
 }
 
 // Returns where a polygon of the original map ended up, and its area there. Each ring is carried as
 // a line, and keeps its direction, its starting corner and whether it repeats its first point.
-pub fn Warp.carry_polygon(self, polygon: Polygon) -> CarriedPolygon fails CarryProblem {
+pub fn Warp.carry_polygon(self, polygon: Polygon, leeway: Share = 0.0) -> CarriedPolygon
+    fails CarryProblem {
   claim succeeds == is_inside(polygon, @frame)
   claim if fails :outside_frame(at) { is_corner(at, polygon) and not @frame.has(at) }
   claim if succeeds { result.polygon.holes.size == polygon.holes.size }
 
-  @move_polygon(polygon, :there)
+  @move_polygon(polygon, :there, leeway)
 }
 
 // Returns where a polygon on the cartogram came from, and its area on the ground.
-pub fn Warp.carry_polygon_back(self, polygon: Polygon) -> CarriedPolygon fails CarryProblem {
+pub fn Warp.carry_polygon_back(self, polygon: Polygon, leeway: Share = 0.0) -> CarriedPolygon
+    fails CarryProblem {
   claim succeeds == is_inside(polygon, @frame)
   claim if fails :outside_frame(at) { is_corner(at, polygon) and not @frame.has(at) }
   claim if succeeds { result.polygon.holes.size == polygon.holes.size }
 
-  @move_polygon(polygon, :back)
+  @move_polygon(polygon, :back, leeway)
 }
 
 fn Warp.move_point(self, point: Point, way: Way) -> Point? {
@@ -119,25 +142,27 @@ fn Warp.move_point(self, point: Point, way: Way) -> Point? {
   @grid.point(at)
 }
 
-fn Warp.move_line(self, line: [Point], way: Way) -> List<List<Point>> fails CarryProblem {
+fn Warp.move_line(self, line: [Point], way: Way, leeway: Share) -> List<List<Point>>
+    fails CarryProblem {
   for point in line {
     if not point.is_finite() { fail :not_finite(point) }
   }
 
   var pieces = List<List<Point>>()
   for part in clip(line, @frame) {
-    path = @move_path(part.map(point => @grid.nearest(point)), way)
+    path = @move_path(part.map(point => @grid.nearest(point)), way, leeway)
     if path.size > 1 { pieces.push(@draw(path)) }
   }
 
   pieces
 }
 
-fn Warp.move_polygon(self, polygon: Polygon, way: Way) -> CarriedPolygon fails CarryProblem {
+fn Warp.move_polygon(self, polygon: Polygon, way: Way, leeway: Share) -> CarriedPolygon
+    fails CarryProblem {
   // The area is that of the rings that come back.
   claim if succeeds {
-    outer = @move_ring(polygon.outline, way)
-    inner = polygon.holes.map(hole => @move_ring(hole, way))
+    outer = @move_ring(polygon.outline, way, leeway)
+    inner = polygon.holes.map(hole => @move_ring(hole, way, leeway))
     enclosed = shoelace(outer).abs() - inner.sum(hole => shoelace(hole).abs())
     identical(result.polygon.outline, @draw(outer))
       and identical(result.polygon.holes, inner.map(hole => @draw(hole)))
@@ -147,8 +172,8 @@ fn Warp.move_polygon(self, polygon: Polygon, way: Way) -> CarriedPolygon fails C
   check_ring(polygon.outline, @frame)
   for hole in polygon.holes { check_ring(hole, @frame) }
 
-  outline = @move_ring(polygon.outline, way)
-  holes = polygon.holes.map(hole => @move_ring(hole, way))
+  outline = @move_ring(polygon.outline, way, leeway)
+  holes = polygon.holes.map(hole => @move_ring(hole, way, leeway))
   doubled = twice_area(outline) - holes.sum(hole => twice_area(hole))
   CarriedPolygon {
     polygon: Polygon { outline: @draw(outline), holes: holes.map(hole => @draw(hole)) },
@@ -163,10 +188,10 @@ fn check_ring(ring: [Point], frame: Frame) fails CarryProblem {
   }
 }
 
-fn Warp.move_ring(self, ring: [Point], way: Way) -> List<GridPoint> {
+fn Warp.move_ring(self, ring: [Point], way: Way, leeway: Share) -> List<GridPoint> {
   corners = ring.map(point => @grid.nearest(point))
   first = corners.first() else return []
-  var moved = @move_path(corners + [first], way)
+  var moved = @move_path(corners + [first], way, leeway)
 
   // That has come back to its start, unless it shrank to one point.
   if moved.size > 1 { _ = moved.pop() }
@@ -190,29 +215,58 @@ fn twice_area(ring: [GridPoint]) -> i128 {
 fn Warp.draw(self, path: [GridPoint]) -> List<Point> { path.map(at => @grid.point(at)) }
 
 // Each edge is moved alone, so its points don't depend on what else lists it.
-fn Warp.move_path(self, path: [GridPoint], way: Way) -> List<GridPoint> {
+fn Warp.move_path(self, path: [GridPoint], way: Way, leeway: Share) -> List<GridPoint> {
   var moved = List<GridPoint>()
-  for i in 1..path.size { moved.append(@move_edge(path[i - 1], path[i], way)) }
+  for i in 1..path.size { moved.append(@move_edge(path[i - 1], path[i], way, leeway)) }
   moved.dedup()
   moved
 }
 
-// Straightening can depend on the direction, so an edge is always worked out from its lower end.
-fn Warp.move_edge(self, from: GridPoint, to: GridPoint, way: Way) -> List<GridPoint> {
-  if (from.x, from.y) <= (to.x, to.y) { return @trace_edge(from, to, way) }
-  @trace_edge(to, from, way).reversed()
+// Straightening and lightening can depend on the direction, so an edge is always worked out from
+// its lower end.
+fn Warp.move_edge(
+  self,
+  from: GridPoint,
+  to: GridPoint,
+  way: Way,
+  leeway: Share,
+) -> List<GridPoint> {
+  if (from.x, from.y) <= (to.x, to.y) { return @lighten(@trace_edge(from, to, way), way, leeway) }
+  @lighten(@trace_edge(to, from, way), way, leeway).reversed()
 }
 
 // An edge gets the same points whichever way it runs.
-pub proof fn edges_run_either_way(warp: Warp, a: GridPoint, b: GridPoint, way: Way) {
+pub proof fn edges_run_either_way(warp: Warp, a: GridPoint, b: GridPoint, way: Way, leeway: Share) {
   require a != b
-  claim warp.move_edge(a, b, way) == warp.move_edge(b, a, way).reversed()
+  claim warp.move_edge(a, b, way, leeway) == warp.move_edge(b, a, way, leeway).reversed()
 }
 
 fn Warp.trace_edge(self, from: GridPoint, to: GridPoint, way: Way) -> List<GridPoint> {
   var path: List<GridPoint> = [from, to]
   for index in 0..@stages.size { path = straighten(@leg(index, way).carry_path(path), slack) }
   path
+}
+
+// Leaves out most of the points that an edge got. The leeway alone would let a shortcut clip a
+// region or miss one, so each also has to pass through the same zones as the points it replaces.
+fn Warp.lighten(self, take path: List<GridPoint>, way: Way, leeway: Share) -> List<GridPoint> {
+  if leeway == 0.0 or path.size <= 2 { return path }
+
+  chart = @destination(way)
+  straighten_where(path, leeway * @grid.longer_side(), run => {
+    // A shortcut with no length would merge its ends, which may be the caller's own points.
+    shortcut = [run[0], run[run.size - 1]]
+    shortcut[0] != shortcut[1] and chart.itinerary(shortcut) == chart.itinerary(run)
+  })
+}
+
+// Returns the map that one way ends on, which is where the other way starts.
+fn Warp.destination(self, way: Way) -> Chart {
+  margin = border_margin * @grid.longer_side()
+  match way {
+    :there => Chart { leg: @leg(0, :back), zones: @cartogram_zones, margin }
+    :back => Chart { leg: @leg(0, :there), zones: @ground_zones, margin }
+  }
 }
 
 // The way back goes through the stages from last to first.

@@ -6,14 +6,14 @@ import ./plain { Edge, area, distance, edges, holds, line_edges, signed_area }
 
 const hair = 0.00001
 
-fn west_and_east(west: F64 = 300.0) -> Cartogram {
+pub fn west_and_east(west: F64 = 300.0) -> Cartogram {
   regions = [region("West", "3,4 5,4 5,6 3,6", west), region("East", "5,4 7,4 7,6 5,6", 100.0)]
   cartogram.resize(regions, page)
 }
 
-fn at(x: F64, y: F64) -> Point { Point { x, y } }
+pub fn at(x: F64, y: F64) -> Point { Point { x, y } }
 
-fn there(map: Cartogram, point: Point) -> Point {
+pub fn there(map: Cartogram, point: Point) -> Point {
   map.warp.carry(point) else panic("it's in the frame")
 }
 
@@ -35,7 +35,7 @@ test "a point outside the frame can't be carried back" {
   for x in [11.0, -1e-300, F64.nan()] { expect map.warp.carry_back(at(x, 5.0)) is none }
 }
 
-fn only(pieces: [List<Point>]) -> List<Point> {
+pub fn only(pieces: [List<Point>]) -> List<Point> {
   expect pieces.size == 1
   pieces[0]
 }
@@ -137,10 +137,10 @@ test "a line along a border gets about as many points as the border, even after 
   expect only(map.warp.carry_line_back(border)).size < 2 * border.size
 }
 
-fn polygon(text: Str) -> Polygon { region("", text).polygons[0] }
+pub fn polygon(text: Str) -> Polygon { region("", text).polygons[0] }
 
 // Returns the points of a ring from one of them to a later one.
-fn run(points: [Point], from: Point, to: Point) -> List<Point> {
+pub fn run(points: [Point], from: Point, to: Point) -> List<Point> {
   (start, end) = (points.find(from), points.find(to))
   copy points[(start else panic("it's a corner"))..=(end else panic("it's a corner"))]
 }

@@ -64,6 +64,23 @@ pub fn line_edges(line: [Point]) -> List<Edge> {
   List.filled_by(line.size - 1, i => Edge { a: line[i], b: line[i + 1] })
 }
 
+// Expects a line to be a full one less some points, each within `reach` of the edge that replaces
+// it.
+pub fn expect_lighter(line: [Point], full: [Point], reach: F64) {
+  expect line.first() == full.first() and line.last() == full.last()
+
+  var passed = 0
+  for point in full {
+    if point == line[passed] {
+      passed += 1
+    } else {
+      expect Edge { a: line[passed - 1], b: line[passed] }.distance(point) <= reach
+    }
+  }
+
+  expect passed == line.size
+}
+
 pub fn Edge.at(self, share: F64) -> Point {
   Point { x: @a.x + share * (@b.x - @a.x), y: @a.y + share * (@b.y - @a.y) }
 }
