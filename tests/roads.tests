@@ -1,10 +1,10 @@
 // Checks the rules for carried lines and polygons on random maps, both there and back.
 
-import cartogram { Cartogram, Frame, Options, Point, Polygon, Region }
+import cartogram { Cartogram, Frame, Options, Point, Polygon, Region, Share }
 import random { Rng }
 import /src/sketch { page, region, ring }
 import ./atlases { atlas, atlas_frame }
-import ./plain { Edge, area, distance, edges, holds, line_edges }
+import ./plain { Edge, area, distance, edges, expect_lighter, holds, line_edges }
 import ./quilts { quilt, quilt_size }
 
 // A quilt fills its frame, and an atlas has a sea round it.
@@ -66,17 +66,22 @@ fn Journey.margin(self, point: Point, is_back: Bool) -> F64 {
 fn Journey.carry_margin(self, point: Point) -> F64 { @margin(point, @is_back) }
 fn Journey.undo_margin(self, point: Point) -> F64 { @margin(point, not @is_back) }
 
-fn Journey.pieces(self, line: [Point]) -> List<List<Point>> {
-  if @is_back { @map.warp.carry_line_back(line) } else { @map.warp.carry_line(line) }
+fn Journey.pieces(self, line: [Point], leeway: Share = 0.0) -> List<List<Point>> {
+  if @is_back {
+    @map.warp.carry_line_back(line, leeway)
+  } else {
+    @map.warp.carry_line(line, leeway)
+  }
 }
 
-fn Journey.line(self, line: [Point]) -> List<Point> {
-  [piece] = @pieces(line) else panic("a line in the frame has one piece")
+fn Journey.line(self, line: [Point], leeway: Share = 0.0) -> List<Point> {
+  [piece] = @pieces(line, leeway) else panic("a line in the frame has one piece")
   piece
 }
 
-fn Journey.polygon(self, polygon: Polygon) -> cartogram.CarriedPolygon {
-  if @is_back { @map.warp.carry_polygon_back(polygon) } else { @map.warp.carry_polygon(polygon) }
+fn Journey.polygon(self, polygon: Polygon, leeway: Share = 0.0) -> cartogram.CarriedPolygon {
+  if @is_back { return @map.warp.carry_polygon_back(polygon, leeway) }
+  @map.warp.carry_polygon(polygon, leeway)
 }
 
 fn Journey.anywhere(self, edit rng: Rng) -> Point {
@@ -185,19 +190,21 @@ test "straight roads meet the right regions under the default options" {
   }
 }
 
-// Returns the regions that a line passes through, with none for a lake or the sea.
-fn itinerary(line: [Point], regions: [List<Polygon>]) -> List<Int?> {
+// Returns the regions that a line passes through, with none for a lake or the sea. It leaves out
+// places that are less than `margin` from a border.
+fn itinerary(line: [Point], regions: [List<Polygon>], margin: F64 = 0.0) -> List<Int?> {
   borders = regions.flat_map(polygons => edges(polygons))
   var passed = List<Int?>(), is_known = false
   for edge in line_edges(line) {
     crossings = borders.filter_map(border => edge.crossing(border))
     if is_known and crossings.is_empty() { continue }
 
-    is_known = crossings.is_empty()
+    is_known = crossings.is_empty() and margin == 0.0
     shares = (crossings + [0.0, 1.0]).sorted_by(it => it)
     for i in 1..shares.size {
       if shares[i] == shares[i - 1] { continue }
       spot = exact(edge.at((shares[i - 1] + shares[i]) / 2.0))
+      if margin > 0.0 and borders.any(border => border.distance(spot) < margin) { continue }
       passed.push(regions.find_where(polygons => holds(polygons, spot)))
     }
   }
@@ -252,4 +259,74 @@ test "an edge has the same points in any line, even where the frame cuts it" (
 
   expect journey.pieces(river) == expected
   expect expected.all(piece => piece.all(point => journey.frame.has(point)))
+}
+
+const leeways: List<F64> = [0.00001, 0.0005, 0.02, 1.0]
+
+test "a lighter line keeps its own points and its regions, and stays near the full one" (
+  source: Source,
+  seed: Int,
+  is_back: Bool,
+) {
+  journey = Journey(source, seed, is_back)
+  var rng = random.new(seed)
+  road = List.filled_by(4, _ => journey.anywhere(edit rng))
+  (full, own) = (journey.line(road), road.map(point => journey.carry(point)))
+  regions = itinerary(road, journey.before)
+  for leeway in leeways {
+    line = journey.line(road, leeway)
+    expect_lighter(line, full, leeway * max(journey.frame.max.x, journey.frame.max.y))
+    expect line.filter(point => own.has(point)) == own
+    expect itinerary(line, journey.after) == regions
+    expect journey.line(road.reversed(), leeway) == line.reversed()
+  }
+
+  // It's the same in a ring.
+  leeway = leeways[rng.below(leeways.size)]
+  carried = journey.polygon(Polygon { outline: road }, leeway)
+  expect carried.polygon.outline + [own[0]] == journey.line(road + [road[0]], leeway)
+  expect carried.area.is_near(area([carried.polygon]), 1e-12)
+}
+
+test "a lighter line that goes through corners and along borders gains and loses no region" (
+  seed: Int,
+  is_back: Bool,
+) {
+  journey = Journey(:quilt, seed, is_back)
+  var rng = random.new(seed)
+  for _ in 0..4 {
+    road = List.filled_by(2, _ => journey.landmark(edit rng))
+    if road[0] == road[1] { continue }
+
+    (full, line) = (journey.line(road), journey.line(road, leeways[rng.below(leeways.size)]))
+    for (one, other) in [(line, full), (full, line)] {
+      clear = itinerary(one, journey.after, margin: journey.hair())
+      expect is_among(clear, itinerary(other, journey.after, margin: journey.hair() / 10_000.0))
+    }
+  }
+}
+
+// Says whether one itinerary is another with some visits left out.
+fn is_among(visits: [Int?], all: [Int?]) -> Bool {
+  var found = 0
+  for visit in all {
+    if found < visits.size and visits[found] == visit { found += 1 }
+  }
+
+  found == visits.size
+}
+
+test "half a pixel of leeway leaves out most of the points under the default options" {
+  set_time_limit(120s)
+  journey = Journey.of(atlas(1).regions, atlas_frame, Options {}, each(false, true))
+  var rng = random.new(1), kept = 0, added = 0
+  for _ in 0..20 {
+    road = List.filled_by(2, _ => journey.anywhere(edit rng))
+    line = journey.line(road, 0.0005)
+    expect itinerary(line, journey.after) == itinerary(road, journey.before)
+    kept += line.size - 2
+    added += journey.line(road).size - 2
+  }
+
+  expect kept < added / 10
 }
