@@ -1,6 +1,6 @@
 // Resizes a map the size of a large country's counties, and carries points and roads through it.
 
-import cartogram { Frame, Point, Polygon, Region, Warp }
+import cartogram { Frame, Point, Polygon, Region, Share, Warp }
 import math { tau }
 import random { Rng }
 
@@ -44,15 +44,17 @@ fn local_road(edit rng: Rng) -> List<Point> {
 }
 
 // Says whether every road came out in one piece that has its own points, in good time.
-fn carry_roads(warp: Warp, roads: [List<Point>], is_back: Bool) -> Bool {
+fn carry_roads(warp: Warp, roads: [List<Point>], is_back: Bool, leeway: Share) -> Bool {
   start = Clock.monotonic()
-  carried =
-    roads.map(road => if is_back { warp.carry_line_back(road) } else { warp.carry_line(road) })
+  carried = roads.map(road => {
+    if is_back { warp.carry_line_back(road, leeway) } else { warp.carry_line(road, leeway) }
+  })
+
   time = Clock.monotonic() - start
 
   points = carried.sum(pieces => pieces.sum(piece => piece.size))
   way: Str = if is_back { "back" } else { "there" }
-  Console.print("carried {roads.size} roads {way} in {time}, and got {points} points")
+  Console.print("{roads.size} roads {way}, with a leeway of {leeway}: {points} points in {time}")
   for i, road in roads {
     [piece] = carried[i] else return false
     for point in road {
@@ -61,7 +63,8 @@ fn carry_roads(warp: Warp, roads: [List<Point>], is_back: Bool) -> Bool {
     }
   }
 
-  time < 60s
+  // With no leeway they get about five points for each of their own.
+  time < 60s and (leeway == 0.0 or points < 2 * road_count * points_per_road)
 }
 
 fn main() -> u8 {
@@ -93,6 +96,9 @@ fn main() -> u8 {
   Console.print("carried every corner in {Clock.monotonic() - resized}, and {strays} strayed")
 
   roads = List.filled_by(road_count, _ => local_road(edit rng))
-  are_roads_sound = carry_roads(map.warp, roads, false) and carry_roads(map.warp, roads, true)
+  are_roads_sound = [0.0, 0.0005].all(leeway => {
+    carry_roads(map.warp, roads, false, leeway) and carry_roads(map.warp, roads, true, leeway)
+  })
+
   if map.ending == :within_tolerance and strays == 0 and are_roads_sound { 0 } else { 1 }
 }
