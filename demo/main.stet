@@ -6,6 +6,9 @@ import markup
 
 const frame = Frame { min: Point { x: 0.0, y: 0.0 }, max: Point { x: 500.0, y: 400.0 } }
 
+// The grid and the river may stray by this share of the frame, which is a quarter of a pixel here.
+const leeway = 0.0005
+
 const colors: List<Text> = [
   "#b9d6a0", "#f2d49b", "#a9cfc4", "#ee9f80", "#d5b8dc", "#f4e98f", "#e8b4b8",
 ]
@@ -139,7 +142,7 @@ fn draw(provinces: [Province], map: Cartogram) -> List<Html> {
 }
 
 fn carried_path(line: [Point], warp: Warp) -> Text {
-  warp.carry_line(line).map(piece => path(piece)).join("")
+  warp.carry_line(line, leeway).map(piece => path(piece)).join("")
 }
 
 fn path(points: [Point]) -> Text {

@@ -17,11 +17,12 @@ test "the demo's river and grid are straight on the ground, and bent on the cart
 
   rivers = paths(picture, "#27b")
   expect rivers.size == 2 and rivers.all(it => it.count("M") == 1 and it.contains(" 500.0,"))
-  expect rivers[0].words().count() == river().size and rivers[1].words().count() > 100
+  expect rivers[0].words().count() == river().size and 20 < rivers[1].words().count() < 50
 
   grids = paths(picture, "#246")
   expect grids.size == 2 and grids.all(it => it.count("M") == grid().size)
   expect grids[0].count(",") == 2 * grid().size and grids[1].count(",") > 20 * grid().size
+  expect grids[1].count(",") < 30 * grid().size
 }
 
 // Returns the data of each path that has some color.
