@@ -9,7 +9,7 @@ import ./shapes { CarriedPolygon, CarryProblem, Frame, Point, Polygon, Share }
 import ./step { is_unfolded }
 import ./straighten { straighten, straighten_where }
 import ./terms/area { shoelace }
-import ./terms/carrying { is_corner, is_finite_line, is_inside }
+import ./terms/carrying { is_corner, is_finite_line, is_inside, is_lighter }
 import ./terms/rounds { Round }
 import ./zones { Chart, zones_of }
 
@@ -241,6 +241,16 @@ pub proof fn edges_run_either_way(warp: Warp, a: GridPoint, b: GridPoint, way: W
   claim warp.move_edge(a, b, way, leeway) == warp.move_edge(b, a, way, leeway).reversed()
 }
 
+// A leeway only leaves points out of an edge, and none that's farther off than it allows.
+pub proof fn edges_stay_near(warp: Warp, a: GridPoint, b: GridPoint, way: Way, leeway: Share) {
+  require (a.x, a.y) <= (b.x, b.y)
+  claim warp.move_edge(a, b, way, 0.0) == warp.trace_edge(a, b, way)
+  claim if warp.move_edge(a, b, way, leeway) returns light {
+    full = warp.trace_edge(a, b, way)
+    light == full or is_lighter(light, full, leeway * warp.grid.longer_side())
+  }
+}
+
 fn Warp.trace_edge(self, from: GridPoint, to: GridPoint, way: Way) -> List<GridPoint> {
   var path: List<GridPoint> = [from, to]
   for index in 0..@stages.size { path = straighten(@leg(index, way).carry_path(path), slack) }
@@ -250,6 +260,8 @@ fn Warp.trace_edge(self, from: GridPoint, to: GridPoint, way: Way) -> List<GridP
 // Leaves out most of the points that an edge got. The leeway alone would let a shortcut clip a
 // region or miss one, so each also has to pass through the same zones as the points it replaces.
 fn Warp.lighten(self, take path: List<GridPoint>, way: Way, leeway: Share) -> List<GridPoint> {
+  claim result == path or is_lighter(result, path, leeway * @grid.longer_side())
+
   if leeway == 0.0 or path.size <= 2 { return path }
 
   chart = @destination(way)

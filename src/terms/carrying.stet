@@ -1,5 +1,7 @@
 // What claims mean by the rules for carried lines and polygons.
 
+import ../grid { GridPoint }
+import ../nearby { distance_to_segment }
 import ../shapes { Frame, Point, Polygon }
 
 pub spec fn is_finite_line(line: [Point]) -> Bool {
@@ -21,4 +23,19 @@ pub spec fn is_corner(point: Point, polygon: Polygon) -> Bool {
 
 spec fn is_listed(point: Point, ring: [Point]) -> Bool {
   any other in ring { identical(other, point) }
+}
+
+// `light` is `full` with the same ends, less some points. Each of those is within `reach` cells of
+// the edge that replaces it.
+pub spec fn is_lighter(light: [GridPoint], full: [GridPoint], reach: F64) -> Bool {
+  if light.size < 2 { return light == full }
+  light.last() == full.last() and any from in 0..full.size - 1 {
+    is_lighter(light[..light.size - 1], full[..=from], reach)
+      and is_near_shortcut(full, from, full.size - 1, reach)
+  }
+}
+
+pub spec fn is_near_shortcut(path: [GridPoint], from: Int, to: Int, reach: F64) -> Bool {
+  0 <= from < to < path.size
+    and every i in from + 1..to { distance_to_segment(path[i], path[from], path[to]) <= reach }
 }
