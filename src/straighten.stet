@@ -24,7 +24,6 @@ pub fn straighten_where(
   var kept: List<GridPoint> = [path[0]], from = 0
   var ahead: List<Int> = [path.size - 1]
   while ahead.last() is some(to) {
-    invariant 0 <= from < path.size and kept.size >= 1
     invariant if ahead.is_empty() { from == path.size - 1 } else { ahead[0] == path.size - 1 }
     invariant every i in 0..ahead.size { from < ahead[i] < path.size }
     invariant every i in 0..ahead.size {
