@@ -1,5 +1,54 @@
 # Reviews
 
+## 2027-01-09, second review, at 3c870b4
+The options are the defaults, except where they're given. The first review's bug, below, is still there.
+
+### Bug: raising `snap` makes a good map fail as an overlap
+The frame runs from (0, 0) to (10, 10), `snap` is 0.001, and each value is 1.
+- North is (3, 5), (7, 5), (7, 7), (3, 7).
+- West is (3, 5), (5, 5), (5.01, 4.99), (6, 4), (3, 4).
+- East is (5, 5), (5.012, 5), (7, 5), (7, 4), (6, 4), (5.01, 4.99).
+
+It should be resized, since nothing overlaps: North is above y = 5, and the other two are below it and list the same points along their border. README.md says that a good map is accepted, and that `snap` only joins borders and shrinks small islands. But `resize` fails, and says that North and East overlap near (5, 5). With a `snap` of 0, 0.0009 or 0.002, it ends `:within_tolerance`.
+
+That input fails only in a narrow range of `snap`, but a detailed map has many such corners. I cut a quadrilateral in that frame into 50 convex regions, and gave each a point every 0.005 to 0.02 along its edges. Of 40 such maps, this many were refused:
+
+| `snap` | As they were cut | Rounded to 3 decimals |
+|-|-|-|
+| the default | 0 | 40, since rounding made real overlaps |
+| 0.00015 | not tried | 6 |
+| 0.0003 | 10 | 24 |
+| 0.001 | 34 | 34 |
+
+README.md says to raise `snap` if coordinates were rounded, and 0.00015 is enough to cover this rounding. A user who's still refused will raise it further, and is then sent to mend overlaps that aren't there. Each rounded map did pass at some `snap`, but only trial and error finds one.
+
+### Bug: a large map on which one region has all the value takes minutes and gigabytes
+Take 55 by 55 unit squares from (0, 0), in a frame from (-8, -8) to (63, 63). Give the middle square the value 1, and all the others 0, as on the first day of an outbreak.
+
+It should take seconds. Zero is an allowed value, and README.md gives 9 s and 250 MB for 3,000 regions, with no warning that the values matter. The same ground takes 0.1 s if the worthless squares are given as one region with a hole. But it took 163 s, 2.9 GB and 149 steps, and its 12,100 points came back as 420,000.
+
+| Map | Values | Time | Memory | Ending |
+|-|-|-|-|-|
+| 31 by 31 squares | 1 in the middle, and 0 elsewhere | 7 s | 0.3 GB | `:within_tolerance` |
+| 41 by 41 squares | the same | 40 s | 0.9 GB | `:within_tolerance` |
+| 55 by 55 squares | 1 in five random squares, and 0 elsewhere | 21 s | 0.7 GB | `:within_tolerance` |
+| The counties of test/large_map.stet | 1 in column 18 of row 27, and 0 elsewhere | 326 s | 5.9 GB | `:out_of_steps` |
+| 30 by 30 squares that fill their frame | 1 in a corner, and 0 elsewhere | 74 s | 1.8 GB | `:within_tolerance` |
+
+Up to four of these ran at once, on four cores.
+
+### For the owner to decide
+1. **Values of zero are enough to make a round trip miss by more than a hair.** README.md allows for that where a map is squeezed, but its example needs values of over 10,000 to 1. With one square worth 1 and the rest 0, a point went there and back to within 2 hairs on 3 by 3 squares that fill their frame, and 46 hairs on 20 by 20. The first review's bug shows on such maps too, in regions that shrank only 110 to 220 times, to points up to 440 times `snap` inland.
+2. **A whole map that's a speck in its frame may not move at all.** Two adjoining squares of side 2, worth 3 and 1, in a frame from (-1e8, -1e8) to (1e8, 1e8), end `:stalled` after no steps. README.md says that tiny regions may stop short. At ±1e5 they reach their targets.
+
+### What I tried
+I used an uncommitted program that imports the package by `stet add`, as README.md says to. All the maps were synthetic, and none gave a panic. These showed nothing more:
+- **Values:** up to 3,025 regions with many zeros, mostly missing values, checkerboards, one large city or a very wide spread. The widest took 49 s and 1.5 GB.
+- **Options and frames:** `detail` from 1 to 200 and tolerances down to 0.0001, with filled, tight, long and huge frames.
+- **Dirty borders:** 750 maps with needles, pinches, necks and nearly repeated points, from under `snap` to 100,000 times it.
+- **Maps traced from pixels:** 900, with rings and holes that touch at corners. Their areas and neighbors were right, and each of the 161 with a planted overlap named the right two regions.
+- **Lines** on 36 maps, most of them with zeros, stayed within a hair there and back, and within their leeway on the way there.
+
 ## 2027-01-09, at fb19b72
 Below, the frame runs from (0, 0) to (10, 10) and the options are the defaults, so `snap` is a distance of 1e-8. West is the square from (3, 4) to (5, 6), and East is the one from (5, 4) to (7, 6).
 
