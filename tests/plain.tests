@@ -13,6 +13,11 @@ fn whole(x: F64) -> i128 {
   scaled.to_int() else panic("the coordinate is small")
 }
 
+// Drops the last bits of a point that has too many for that.
+pub fn exact(point: Point) -> Point {
+  Point { x: point.x.ldexp(50).floor().ldexp(-50), y: point.y.ldexp(50).floor().ldexp(-50) }
+}
+
 fn side(edge: Edge, point: Point) -> i128 {
   (x, y) = (whole(edge.a.x), whole(edge.a.y))
   cross =

@@ -4,7 +4,7 @@ import cartogram { Cartogram, Frame, Options, Point, Polygon, Region, Share }
 import random { Rng }
 import /src/sketch { page, region, ring }
 import ./atlases { atlas, atlas_frame }
-import ./plain { Edge, area, distance, edges, expect_lighter, holds, line_edges }
+import ./plain { Edge, area, distance, edges, exact, expect_lighter, holds, line_edges }
 import ./quilts { quilt, quilt_size }
 
 // A quilt fills its frame, and an atlas has a sea round it.
@@ -86,11 +86,6 @@ fn Journey.polygon(self, polygon: Polygon, leeway: Share = 0.0) -> cartogram.Car
 
 fn Journey.anywhere(self, edit rng: Rng) -> Point {
   exact(Point { x: @frame.max.x * rng.float(), y: @frame.max.y * rng.float() })
-}
-
-// The plain geometry is exact only for coordinates that have a limited number of bits.
-fn exact(point: Point) -> Point {
-  Point { x: point.x.ldexp(50).floor().ldexp(-50), y: point.y.ldexp(50).floor().ldexp(-50) }
 }
 
 // Edges between such places often go through corners, and along borders or the frame's sides.
