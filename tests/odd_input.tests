@@ -46,6 +46,18 @@ test "scribbles are refused, or else make a map" (seed: Int) {
   }
 }
 
+test "scribbles that make a map don't overlap at any `snap`" (seed: Int) {
+  for offset in 0..40 {
+    (regions, frame) = (scribbles(seed +% offset), square_frame(0.0, 4.0))
+    _ = cartogram.resize(regions, frame, Options { max_steps: 0 }) catch _ { continue }
+    for snap in [0.0, 0.05, 0.125, 0.2, 0.25, 0.4, 1.0] {
+      _ = cartogram.resize(regions, frame, Options { max_steps: 0, snap }) catch problem {
+        expect problem is :no_area(_)
+      }
+    }
+  }
+}
+
 fn halves(low: F64, high: F64, left: F64?, right: F64?) -> List<Region> {
   (a, b) = (Point { x: low, y: low }, Point { x: high, y: high })
   [
