@@ -17,11 +17,14 @@
 10. Nothing that's carried leaves the frame.
 11. A lighter line never strays from the full one by more than the leeway.
 12. My own points come back in order, each exactly where carrying it alone puts it.
+13. A good map is never refused as an overlap, at any `snap`. It may have slivers along its borders that are thinner than `snap`.
 
 ## Other rules
 - Each ring keeps its direction, its starting corner and whether it repeats its first point. A point that's repeated straight away comes back once. In both cases, a point within `snap` counts as a repeat.
 - A map that's already within the tolerance takes no steps, and gets no points but its neighbors' corners.
-- Coordinates come back rounded to the grid, even if nothing moved. Those inside the frame and within `snap` of a side are moved onto it.
+- Coordinates come back rounded to the grid, even if nothing moved. Those inside the frame and within `snap` of a side are moved onto it, unless another corner is nearer.
+- `snap` is never less than two cells of the grid, so at 0, borders that only rounding parts are still joined.
+- Slivers count between a region's own rings too. An overlap that's a little thicker than `snap` may be snapped shut, and is then accepted.
 - A region's own polygons may adjoin. A ring or a spike with no area is carried along, so long as its region has some area.
 - Names are only labels, and needn't be unique.
 - No regions at all, or only regions with no value under `:keep_area`, give the map back unchanged.
@@ -47,7 +50,7 @@
 - A missing value makes the call fail, and every such region is named. A caller can ask to carry on, and those regions then keep the area that they had.
 - The frame is a rectangle that holds the whole map, before and after. Its corners stay put, and a point on one of its sides slides along that side.
 - The total area error is the sum of each region's distance from its target area, as a share of the whole map's area. One region's own error may rise in a step.
-- Points within `snap` of each other count as one point, and a point that near an edge counts as on it. Neighbors are judged after that.
+- Points within `snap` of each other count as one point, and a point that near an edge counts as on it. Where corners crowd, fewer may be joined, by the rule in README.md. Neighbors are judged after that.
 - Lakes and the sea have no target. Together they keep about the area that they had, but a lake has come back with a quarter of its area, and with 3.5 times it. A caller can hold one by giving it as a region with no value, under `:keep_area`.
 - An island or a hole that's smaller than `snap` comes back as a point or a line, and nothing says so.
 - A point outside the frame isn't moved onto it, however close it is. So a longitude of 180.00000000000006 needs a wider frame.

@@ -5,7 +5,6 @@ pub module
 import ./src/borders { Borders, join }
 import ./src/crossings { is_free_of_crossings }
 import ./src/grid { Grid }
-import ./src/layout { check_layout }
 import ./src/pace { Goals }
 import ./src/shapes
 import ./src/solver { solve }
@@ -195,7 +194,6 @@ pub fn resize(regions: [Region], frame: Frame, options: Options = Options {}) ->
   grid = Grid(frame)
   missing = check_values(regions, options.on_missing)
   borders = joined(regions, frame, options)
-  check_layout(borders, regions, grid)
 
   originals = borders.areas()
   goals = Goals {

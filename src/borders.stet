@@ -1,9 +1,11 @@
 // The regions' rings, joined up. A point that several rings share is stored once, and they refer to
 // it by its index, so however it moves, it stays shared.
 
-import ./grid { Grid, GridPoint, is_obtuse, turn }
-import ./nearby { PointTree }
+import ./grid { Grid, GridPoint, turn }
+import ./layout { mend }
 import ./shapes { Frame, Point, Polygon, Problem, Region }
+import ./snap { least_reach, snap }
+import ./survey { Survey }
 import ./terms/area { places, shoelace, twice_bounded, twice_enclosed }
 import ./terms/drawing { Loop, drawn, loops, shows }
 import ./terms/frame { is_in_frame, keeps_places }
@@ -23,85 +25,55 @@ pub data Ring {
 // Each outline is followed by its holes, in the order that the caller gave them.
 pub data Borders { points: List<GridPoint>, rings: List<Ring>, region_count: Size }
 
-// Joins the regions wherever they're within `reach` of each other, which is measured in cells.
+// Makes one map of the regions, by joining them wherever they're within `reach` of each other,
+// which is measured in cells.
 pub fn join(regions: [Region], frame: Frame, grid: Grid, reach: F64) -> Borders fails Problem {
-  claim if succeeds { is_in_frame(result.points, grid.corner) } else { fails :outside_frame(_, _) }
+  claim if succeeds { is_in_frame(result.points, grid.corner) }
+  claim succeeds
+    or fails :outside_frame(_, _)
+    or fails :tangled(_, _)
+    or fails :overlap(_, _, _)
+    or fails :no_area(_)
 
-  var borders = Borders { points: [], rings: [], region_count: regions.size }
-  for index, region in regions {
-    for polygon in region.polygons {
-      for position, ring in polygon.rings() {
-        var corners = List<Int>()
-        for point in ring {
-          if not frame.has(point) { fail :outside_frame(region.name, point) }
-          corners.push(borders.points.size)
-          borders.points.push(snap_to_frame(grid.nearest(point), grid.corner, reach))
-        }
-
-        borders.rings.push(Ring { region: index, corners, is_hole: position > 0 })
-      }
-    }
+  given = as_given(regions, frame, grid)
+  survey = Survey(given, max(reach, least_reach))
+  var (borders, sources) = snap(given, grid.corner, survey.reach)
+  mend(edit borders, sources, survey, grid.corner) catch clash {
+    near = grid.point(clash.near)
+    first = regions[min(clash.one, clash.other)].name
+    if clash.one == clash.other { fail :tangled(first, near) }
+    fail :overlap(first, regions[max(clash.one, clash.other)].name, near)
   }
 
-  borders.merge_points(reach)
-  borders.add_junctions(reach)
-  for edit ring in borders.rings {
-    ring.is_region_on_left = (ring.twice_signed_area(borders.points) > 0) != ring.is_hole
+  for index, area in borders.areas() {
+    if area <= 0.0 { fail :no_area(regions[index].name) }
   }
 
   borders
 }
 
-fn snap_to_frame(point: GridPoint, corner: GridPoint, reach: F64) -> GridPoint {
-  GridPoint { x: snap_to_ends(point.x, corner.x, reach), y: snap_to_ends(point.y, corner.y, reach) }
-}
+// Returns the regions' rings on the grid, each with points of its own.
+fn as_given(regions: [Region], frame: Frame, grid: Grid) -> Borders fails Problem {
+  claim if succeeds { is_in_frame(result.points, grid.corner) } else { fails :outside_frame(_, _) }
 
-fn snap_to_ends(at: Int, end: Int, reach: F64) -> Int {
-  if F64(at) <= reach { 0 } else if F64(end - at) <= reach { end } else { at }
-}
+  var borders = Borders { points: [], rings: [], region_count: regions.size }
+  for index, region in regions {
+    for polygon in region.polygons {
+      for position, points in polygon.rings() {
+        var ring = Ring { region: index, corners: [], is_hole: position > 0 }
+        for point in points {
+          if not frame.has(point) { fail :outside_frame(region.name, point) }
+          ring.corners.push(borders.points.size)
+          borders.points.push(grid.nearest(point))
+        }
 
-// Replaces each cluster of points with the first of them, which shows whether each ring is closed.
-fn Borders.merge_points(edit self, reach: F64) {
-  claim every point in @points { (old @points).has(point) }
-
-  tree = PointTree(@points)
-  var kept = List<GridPoint>(), merged = List<Int?>.filled(@points.size, none)
-  for index, point in @points {
-    if merged[index] is not none { continue }
-    for other in tree.near(point, point, reach) {
-      if merged[other] is none { merged[other] = kept.size }
+        ring.is_region_on_left = (ring.twice_signed_area(borders.points) > 0) != ring.is_hole
+        borders.rings.push(ring)
+      }
     }
-
-    kept.push(point)
   }
 
-  @points = kept
-  for edit ring in @rings {
-    ring.corners = ring.corners.map(corner => merged[corner] else panic("a point is near itself"))
-    ring.repeats_first = ring.corners.size > 1 and ring.corners.first() == ring.corners.last()
-    ring.corners.dedup()
-    if ring.repeats_first and ring.corners.size > 1 { _ = ring.corners.pop() }
-  }
-}
-
-// Where one ring's corner lies along another's edge, gives that edge the corner too.
-fn Borders.add_junctions(edit self, reach: F64) {
-  tree = PointTree(@points)
-  var junctions = Middles(), pending = @rings.flat_map(ring => ring.edges())
-  while pending.pop() is some((from, to)) {
-    (low, high) = (min(from, to), max(from, to))
-    if junctions.has((low, high)) { continue }
-
-    (a, b) = (@points[low], @points[high])
-    junction = tree.near(a, b, reach)
-        .filter(index => is_obtuse(a, @points[index], b))
-        .min_by(index => ((a.distance(@points[index]) - b.distance(@points[index])).abs(), index))
-      else continue
-    junctions[(low, high)] = junction
-    pending.extend([(low, junction), (junction, high)])
-  }
-
-  for edit ring in @rings { ring.subdivide(junctions) }
+  borders
 }
 
 // Splits each edge at its middle, if it has one, and then its two parts in the same way.
