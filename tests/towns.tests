@@ -1,9 +1,12 @@
 // Carries points that are near a border, where regions shrink or grow a great deal.
 
-import cartogram { Frame, Point, Polygon, Region }
+import cartogram { Frame, Options, Point, Polygon, Region }
+import math { tau }
+import random { Rng }
 import /src/sketch { page, region, ring }
 import ./carrying { at, only, there }
-import ./plain { exact, holds }
+import ./plain { edges, exact, holds }
+import ./shards { shards }
 
 test "a town stays in a region that shrinks a lot" {
   set_time_limit(120s)
@@ -36,6 +39,65 @@ test "a town stays in a region that's worth nothing" {
   for town in ring("10.5,9.99999 10.5,11.00001 9.7,10.00001 11.3,10.99999") {
     for i, it in regions {
       expect holds(map.regions[i].polygons, there(map, town)) == holds(it.polygons, exact(town))
+    }
+  }
+}
+
+// The default `snap`, as a distance on the page.
+const snap = 1e-8
+
+// Returns a few regions and an islet, whose values may be zero or differ by any factor.
+fn lopsided_map(seed: Int) -> List<Region> {
+  var rng = random.new(seed)
+  size = 0.3 * 0.0001.pow(rng.float())
+  islet = [at(0.4, 0.6), at(0.4 + size, 0.6 + 0.3 * size), at(0.4 + 0.2 * size, 0.6 + size)]
+  var regions: List<Region> = [
+    Region { name: "islet", polygons: [Polygon { outline: islet.map(exact) }], value: 1.0 },
+  ]
+
+  spread = [1e-4, 1e-8, 1e-16, 1e-40][rng.below(4)]
+  for it in shards(seed, 3, 10.0) {
+    regions.push(Region {
+      ..it,
+      value: if rng.chance(0.2) { 0.0 } else { spread.pow(rng.float()) },
+    })
+  }
+
+  regions
+}
+
+// Returns points on both sides of the borders, from just over `snap` away to a million times that.
+fn towns(shapes: [List<Polygon>], edit rng: Rng) -> List<Point> {
+  borders = shapes.flat_map(polygons => edges(polygons))
+  var found = List<Point>()
+  for _ in 0..20 {
+    own = edges(shapes[rng.below(shapes.size)])
+    place = own[rng.below(own.size)].at(if rng.chance(0.2) { 0.0 } else { rng.float() })
+    (angle, away) = (tau * rng.float(), 2.0 * snap * 1e6.pow(rng.float().powi(2)))
+    town = exact(at(place.x + away * angle.cos(), place.y + away * angle.sin()))
+    if page.has(town) and borders.all(border => border.distance(town) > snap) { found.push(town) }
+  }
+
+  found
+}
+
+test "a point that's farther than `snap` from a border stays in its region, there and back" (
+  seed: Int,
+  draw: u8,
+) {
+  var rng = random.new(seed)
+  regions = lopsided_map(seed)
+  map = cartogram.resize(regions, page, Options { detail: 2, max_steps: Int(draw) % 64 })
+  (ground, resized) = (regions.map(it => it.polygons), map.regions.map(it => it.polygons))
+  for (before, after, is_back) in [(ground, resized, false), (resized, ground, true)] {
+    for town in towns(before, edit rng) {
+      moved = (if is_back { map.warp.carry_back(town) } else { map.warp.carry(town) })
+        else panic("it's in the frame")
+      expect after.map(it => holds(it, moved)) == before.map(it => holds(it, town))
+
+      line = [town, page.min]
+      pieces = if is_back { map.warp.carry_line_back(line) } else { map.warp.carry_line(line) }
+      expect only(pieces).first() == moved
     }
   }
 }
