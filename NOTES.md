@@ -1,6 +1,7 @@
 # Notes
 
 ## Open questions
+- **On the way back, is a point's region the one that I gave, or the snapped one?** It's the snapped one. They differ only where snapping moved a border, so a point may land outside the polygon that I gave, but within `snap` of it. The alternative is to push it on into that polygon, which at a raised `snap` would make round trips miss by many hairs.
 - **May a leeway change the regions that a line passes through?** Leaving out every point that the leeway allows would put a coast road through the land, or skip a region that a road clips. Rule 8 forbids that, and the ticket doesn't lift it, so such points stay. A line that runs along a border then keeps most of its points there, since any shortcut would pass through a region that it only skirted. The alternative is to widen rule 8's hair to the leeway.
 - **May a lighter polygon cross itself?** Rule 9 means that each edge is lightened alone, with no regard to the others. So lines or rings that come within twice the leeway of each other may cross, and a sliver that thin may turn inside out. Its points are still in order, and its area is that of what comes back.
 
@@ -11,7 +12,7 @@
 4. No step increases the total area error.
 5. A missing value is reported, and is never treated as zero.
 6. The areas and errors that I'm told are those of the shapes that I get.
-7. A point that I carry through the warp stays in its region, unless it's within `snap` of the border.
+7. A point that I carry through the warp, there or back, stays in its region, unless it's within `snap` of the border. That holds whatever the values are.
 8. A carried line passes through the same regions in the same order, in either direction of the warp, except where it's within a hair or `snap` of a border. A hair is a millionth of the frame's longer side.
 9. Districts that shared an edge still share exactly the same points along it, if they're carried with the same leeway.
 10. Nothing that's carried leaves the frame.
@@ -37,6 +38,7 @@
 - A coordinate that isn't finite is refused, even in a part of a line that's outside the frame. A refusal gives the first point at fault, taking the outline before the holes.
 - An edge gets the same points in every line or ring that lists it, whichever way it runs, given the same leeway.
 - `snap` doesn't apply to what's carried. Points count as repeats only if the grid can't tell them apart, so a ring that's closed but for rounding noise comes back closed, and a piece within one cell has no length.
+- A point in a lake or the sea stays there too. For rule 7, a seam between a region's own polygons counts as a border.
 - A point that's carried there and back, or back and there, ends within a hair of where it began.
 - Where the warp stretches or squeezes more than a thousandfold, each of those hairs is one for each thousandfold.
 

@@ -233,7 +233,7 @@ pub fn resize(regions: [Region], frame: Frame, options: Options = Options {}) ->
     missing,
     ending,
     total_errors: progress.errors,
-    warp: warp.through(frame, grid, progress.stages, proof_only(progress.borders)),
+    warp: warp.through(frame, grid, progress.stages, progress.first_rings, progress.borders),
   }
 }
 

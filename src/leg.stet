@@ -88,7 +88,8 @@ fn Leg.crossing(self, side: Int, a: GridPoint, b: GridPoint, points: [GridPoint]
   weighted_mean([points[right], points[left]], weights)
 }
 
-fn Leg.locate(self, point: GridPoint) -> Int {
+// Returns a triangle that holds a point.
+pub fn Leg.locate(self, point: GridPoint) -> Int {
   key = point.z_order()
   passed = @landmarks.partition_point(triangle => place(@mesh, triangle, @before) <= key)
   @mesh.locate(point, @landmarks[max(passed - 1, 0)], @before)

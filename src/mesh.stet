@@ -290,9 +290,12 @@ fn Mesh.recut(edit self, triangles: [Int], corners: [[Int; 3]]) {
 
 // Returns a side that joins two points, in either direction.
 fn Mesh.side_along(self, a: Int, b: Int) -> Int {
-  @find_exit(a, side => @to(side) == b)
-    else @find_exit(b, side => @to(side) == a)
-    else panic("the points are joined by an edge")
+  @side_from(a, b) else @side_from(b, a) else panic("the points are joined by an edge")
+}
+
+// Returns the side that runs from one point to another. Along the frame, only one way has a side.
+pub fn Mesh.side_from(self, from: Int, to: Int) -> Int? {
+  @find_exit(from, side => @to(side) == to)
 }
 
 // Searches the sides that start at a point.

@@ -3,7 +3,7 @@
 // Steps stretch the mesh, and a stretched mesh folds easily. So the work is done in rounds, each of
 // which starts with a new mesh, and with more points along any borders that have grown long.
 
-import ./borders { Borders }
+import ./borders { Borders, Ring }
 import ./grid { GridPoint }
 import ./layout { triangulate }
 import ./mesh { Mesh }
@@ -27,8 +27,14 @@ pub type Ending = within_tolerance | out_of_steps | stalled
 
 pub data Limits { corner: GridPoint, longest_edge: F64, max_steps: Size }
 
-// `errors` has the total error at the start, and after each step.
-pub data Progress { borders: Borders, errors: List<F64>, stages: List<Stage> }
+pub data Progress {
+  borders: Borders,
+  // The total error at the start, and after each step.
+  errors: List<F64>,
+  stages: List<Stage>,
+  // The rings as the first stage's mesh has them.
+  first_rings: List<Ring> = [],
+}
 
 // Each error is below the one before, and the last is that of these borders.
 pub spec fn is_history(errors: [F64], borders: Borders, goals: Goals) -> Bool {
@@ -105,6 +111,7 @@ fn Progress.run_round(edit self, goals: Goals, limits: Limits) -> Bool {
 
   if @errors.size == errors_before { return false }
   spec round = Round { before: @borders, redrawing, after: borders }
+  if @stages.is_empty() { @first_rings = borders.rings }
   @stages.push(Stage(mesh, borders.points, proof_only(round)))
   @borders = borders
   true

@@ -1,11 +1,12 @@
 // Remembers how the whole frame moved, so that any point can be moved the same way, or back.
 
-import ./borders { Borders }
+import ./borders { Borders, Ring }
 import ./clip { clip }
 import ./grid { Grid, GridPoint, turn }
 import ./leg { Leg, landmarks }
 import ./mesh { Mesh }
 import ./shapes { CarriedPolygon, CarryProblem, Frame, Point, Polygon, Share }
+import ./snap { least_reach }
 import ./step { is_unfolded }
 import ./straighten { straighten, straighten_where }
 import ./terms/area { shoelace }
@@ -20,6 +21,10 @@ const slack = 2.0
 // A line that's within this share of the frame's longer side of a border is on it. That's well over
 // what rounding moves it by, and is under a hair until the ground is squeezed a thousandfold.
 const border_margin = 1e-9
+
+// The first stage's borders were rounded to the grid as they were laid and split, so they may be
+// this many cells from the caller's own.
+const ground_margin = 4.0
 
 // The way there leads from the ground to the cartogram.
 type Way = there | back
@@ -66,11 +71,12 @@ pub fn through(
   frame: Frame,
   grid: Grid,
   take stages: List<Stage>,
-  finish: ProofOnly<Borders>,
+  first_rings: [Ring],
+  finish: Borders,
 ) -> Warp {
-  ground_zones = stages.first().map(stage => zones_of(stage.mesh)) else []
-  cartogram_zones = stages.last().map(stage => zones_of(stage.mesh)) else []
-  Warp { frame, grid, stages, ground_zones, cartogram_zones, finish }
+  ground_zones = stages.first().map(stage => zones_of(stage.mesh, first_rings)) else []
+  cartogram_zones = stages.last().map(stage => zones_of(stage.mesh, finish.rings)) else []
+  Warp { frame, grid, stages, ground_zones, cartogram_zones, finish: proof_only(finish) }
 }
 
 // Returns where a point of the original map ended up, or none if it isn't in the frame.
@@ -137,9 +143,20 @@ pub fn Warp.carry_polygon_back(self, polygon: Polygon, leeway: Share = 0.0) -> C
 
 fn Warp.move_point(self, point: Point, way: Way) -> Point? {
   if not @frame.has(point) { return none }
-  var at = @grid.nearest(point)
+  start = @grid.nearest(point)
+  var at = start
   for index in 0..@stages.size { at = @leg(index, way).carry(at) }
-  @grid.point(at)
+  @grid.point(@keep_in_zone(start, at, way))
+}
+
+// Where the ground is squeezed, rounding can take a point across a border. This puts it back.
+fn Warp.keep_in_zone(self, start: GridPoint, end: GridPoint, way: Way) -> GridPoint {
+  if @stages.is_empty() { return end }
+
+  // A point on a border has no zone to keep to, and so a region's corners stay its corners.
+  zone = @origin(way, least_reach).zone_at(start) else return end
+  margin = if way == :back { ground_margin } else { 0.0 }
+  @destination(way, margin).nearest_in(zone, end) else end
 }
 
 fn Warp.move_line(self, line: [Point], way: Way, leeway: Share) -> List<List<Point>>
@@ -254,6 +271,8 @@ pub proof fn edges_stay_near(warp: Warp, a: GridPoint, b: GridPoint, way: Way, l
 fn Warp.trace_edge(self, from: GridPoint, to: GridPoint, way: Way) -> List<GridPoint> {
   var path: List<GridPoint> = [from, to]
   for index in 0..@stages.size { path = straighten(@leg(index, way).carry_path(path), slack) }
+  path[0] = @keep_in_zone(from, path[0], way)
+  path[path.size - 1] = @keep_in_zone(to, path[path.size - 1], way)
   path
 }
 
@@ -264,7 +283,7 @@ fn Warp.lighten(self, take path: List<GridPoint>, way: Way, leeway: Share) -> Li
 
   if leeway == 0.0 or path.size <= 2 { return path }
 
-  chart = @destination(way)
+  chart = @destination(way, border_margin * @grid.longer_side())
   straighten_where(path, leeway * @grid.longer_side(), run => {
     // A shortcut with no length would merge its ends, which may be the caller's own points.
     shortcut = [run[0], run[run.size - 1]]
@@ -272,13 +291,16 @@ fn Warp.lighten(self, take path: List<GridPoint>, way: Way, leeway: Share) -> Li
   })
 }
 
-// Returns the map that one way ends on, which is where the other way starts.
-fn Warp.destination(self, way: Way) -> Chart {
-  margin = border_margin * @grid.longer_side()
+// Returns the map that one way starts on.
+fn Warp.origin(self, way: Way, margin: F64) -> Chart {
   match way {
-    :there => Chart { leg: @leg(0, :back), zones: @cartogram_zones, margin }
-    :back => Chart { leg: @leg(0, :there), zones: @ground_zones, margin }
+    :there => Chart { leg: @leg(0, :there), zones: @ground_zones, margin }
+    :back => Chart { leg: @leg(0, :back), zones: @cartogram_zones, margin }
   }
+}
+
+fn Warp.destination(self, way: Way, margin: F64) -> Chart {
+  @origin(if way == :there { :back } else { :there }, margin)
 }
 
 // The way back goes through the stages from last to first.

@@ -1,3 +1,4 @@
+import ./grid
 import ./leg { landmarks }
 
 const unit = 1 << 20
@@ -18,7 +19,8 @@ fn west_and_east() -> Mesh {
 // Returns the first letter of each zone that a path passes through.
 fn route(path: [GridPoint]) -> Text {
   mesh = west_and_east()
-  (starts, zones) = (landmarks(mesh, mesh.points), zones_of(mesh))
+  rings = [[0, 1, 4, 5], [1, 2, 3, 4]].map(corners => Ring { region: 0, corners, is_hole: false })
+  (starts, zones) = (landmarks(mesh, mesh.points), zones_of(mesh, rings))
   leg = Leg { mesh, before: mesh.points, after: mesh.points, landmarks: starts }
   samples = path_of([(1, 1), (3, 3), (5, 3)]).map(it => zones[mesh.locate(it, 0, mesh.points)])
   expect Set.of(samples).size == 3 and Set.of(zones).size == 3
@@ -50,4 +52,23 @@ test "a path has to get beyond the margin to be in a zone" {
   (depth, expected) = each((-99, ""), (99, ""), (-101, "W"), (101, "E"))
   x = 4 * unit + depth
   expect route([GridPoint { x, y: 3 * unit }, GridPoint { x, y: 5 * unit }]) == expected
+}
+
+test "a point that's outside a zone is brought just inside it, even at a sharp corner" (
+  x: u8,
+  y: u8,
+) {
+  points = path_of([(1, 1), (7, 1), (7, 2)])
+  var mesh = Mesh(points, GridPoint { x: 8 * unit, y: 8 * unit })
+  for i in 0..3 { mesh.add_border(i, (i + 1) % 3) }
+  zones = zones_of(mesh, [Ring { region: 0, corners: [0, 1, 2], is_hole: false }])
+  starts = landmarks(mesh, mesh.points)
+  leg = Leg { mesh, before: mesh.points, after: mesh.points, landmarks: starts }
+  chart = Chart { leg, zones, margin: 0.0 }
+
+  // The zone on the left of the first edge comes first.
+  point = GridPoint { x: unit - 8 + Int(x) % 32, y: unit - 8 + Int(y) % 16 }
+  inside = chart.nearest_in(0, point) else panic("the wedge has room")
+  expect every i in 0..3 { grid.turn(points[i], points[(i + 1) % 3], inside) > 0 }
+  expect inside.distance(point) < 21.0
 }
