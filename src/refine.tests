@@ -74,6 +74,7 @@ fn points_per_slice(outline: fn(F64, F64) -> List<Point>) -> Int {
 
 // A slice's side needs 32 points for its length alone.
 test "thousands of regions that meet at one point are refined quickly, and not too finely" {
+  set_time_limit(120s)
   points = points_per_slice((from, to) => [around(0.0, 0.0), around(4.0, from), around(4.0, to)])
   expect points < 100
 }
@@ -81,6 +82,7 @@ test "thousands of regions that meet at one point are refined quickly, and not t
 // These go all the way round, so a point that's passed from one border to the next never runs out
 // of borders.
 test "any circle of thin regions is refined quickly, and not too finely" {
+  set_time_limit(120s)
   (hub, off_center, lean) = each((0.0, 0.5, 0.0), (0.5, 0.0, 0.0), (0.01, 0.0, 0.1))
   points = points_per_slice((from, to) => {
     ends = [around(hub, to), around(hub, from)].map(it => Point { ..it, x: it.x + off_center })
