@@ -8,21 +8,23 @@ const landmark_spacing = 8
 
 // The mesh's points go from `before` to `after`, and each triangle goes evenly with them. The
 // triangles cover the frame exactly once at both ends, so the way back is a leg too.
-pub data Leg { mesh: read Mesh, before: [GridPoint], after: [GridPoint], landmarks: [u32] }
+pub data Leg { mesh: read Mesh, before: [GridPoint], after: [GridPoint], landmarks: [Landmark] }
+
+// A triangle, and the z-order of its first corner.
+pub data Landmark { triangle: Int, place: Int }
 
 // The part of a path's edge that's in one triangle. It may have no length.
 pub data Span { triangle: Int, from: GridPoint, to: GridPoint }
 
 // Returns some of the triangles, sorted by where they'd be if the mesh's points were at `points`.
-pub fn landmarks(mesh: Mesh, points: [GridPoint]) -> List<u32> {
-  count = mesh.triangle_count().ceil_div(landmark_spacing)
-  var triangles = List.filled_by(count, i => u32(i * landmark_spacing))
-  triangles.sort_by_int(triangle => place(mesh, triangle, points))
-  triangles
-}
+pub fn landmarks(mesh: Mesh, points: [GridPoint]) -> List<Landmark> {
+  var all = List.filled_by(mesh.triangle_count().ceil_div(landmark_spacing), i => {
+    triangle = i * landmark_spacing
+    Landmark { triangle, place: points[mesh.from(3 * triangle)].z_order() }
+  })
 
-fn place(mesh: Mesh, triangle: Int, points: [GridPoint]) -> Int {
-  points[mesh.from(3 * triangle)].z_order()
+  all.sort_by_int(landmark => landmark.place)
+  all
 }
 
 pub fn Leg.carry(self, point: GridPoint) -> GridPoint { @carry_in(@locate(point), point) }
@@ -91,8 +93,8 @@ fn Leg.crossing(self, side: Int, a: GridPoint, b: GridPoint, points: [GridPoint]
 // Returns a triangle that holds a point.
 pub fn Leg.locate(self, point: GridPoint) -> Int {
   key = point.z_order()
-  passed = @landmarks.partition_point(triangle => place(@mesh, triangle, @before) <= key)
-  @mesh.locate(point, @landmarks[max(passed - 1, 0)], @before)
+  passed = @landmarks.partition_point(landmark => landmark.place <= key)
+  @mesh.locate(point, @landmarks[max(passed - 1, 0)].triangle, @before)
 }
 
 // A point that several triangles hold gets the same answer from each.

@@ -3,7 +3,7 @@
 import ./borders { Borders, Ring }
 import ./clip { clip }
 import ./grid { Grid, GridPoint, turn }
-import ./leg { Leg, landmarks }
+import ./leg { Landmark, Leg, landmarks }
 import ./mesh { Mesh }
 import ./shapes { CarriedPolygon, CarryProblem, Frame, Point, Polygon, Share }
 import ./snap { least_reach }
@@ -33,8 +33,8 @@ type Way = there | back
 pub type Stage {
   pub readonly mesh: Mesh,
   pub readonly moved: List<GridPoint>,
-  landmarks: List<u32>,
-  moved_landmarks: List<u32>,
+  landmarks: List<Landmark>,
+  moved_landmarks: List<Landmark>,
   pub readonly round: ProofOnly<Round>,
 }
   claim is_unfolded(@mesh, @moved)
