@@ -4,7 +4,7 @@ import cartogram { Frame, Point, Polygon, Region, Share, Warp }
 import math { tau }
 import random { Rng }
 
-const counties_across = 55
+pub const counties_across = 55
 const points_per_side = 8
 const road_count = 1000
 const points_per_road = 100
@@ -18,7 +18,7 @@ fn lattice_point(column: Int, row: Int) -> Point {
   }
 }
 
-fn county(column: Int, row: Int) -> Polygon {
+pub fn county(column: Int, row: Int) -> Polygon {
   var outline = List<Point>(), x = column * points_per_side, y = row * points_per_side
   for (dx, dy) in [(1, 0), (0, 1), (-1, 0), (0, -1)] {
     for _ in 0..points_per_side {
