@@ -1,8 +1,9 @@
+import random
 import ./borders { join }
 import ./grid { Grid }
 import ./layout { triangulate }
 import ./refine { refine }
-import ./shapes { Region }
+import ./shapes { Point, Polygon, Region }
 import ./sketch { page, region }
 
 // Asks for each region to grow by a small share of its area, and returns the shares that they do.
@@ -36,4 +37,27 @@ test "regions that fill the frame trade area" {
   regions = [region("a", "0,0 5,0 5,10 0,10"), region("b", "5,0 10,0 10,10 5,10")]
   shares = growth(regions, [0.01, -0.01])
   expect shares[0].is_near(0.01, 0.001) and (shares[0] + shares[1]).abs() < 1e-12
+}
+
+// If part of a region gave way faster than the rest, it would be crushed, and limit every step.
+test "a thin region shrinks evenly, however its points are spaced" (seed: Int) {
+  var rng = random.new(seed), xs: List<F64> = [1.0]
+  while xs[xs.size - 1] < 8.0 {
+    xs.push(xs[xs.size - 1] + 0.001 * 300.0.pow(rng.float().powi(8)))
+  }
+
+  top = 5.0 + 0.0001 * 10.0.pow(rng.float())
+  outline = xs.map(x => Point { x, y: 5.0 }) + xs.reversed().map(x => Point { x, y: top })
+
+  grid = Grid(page)
+  strip = Region { name: "strip", polygons: [Polygon { outline }], value: 1.0 }
+  var borders = join([strip], page, grid, 1000.0)
+  var mesh = triangulate(borders, grid.corner)
+  (spacings, _) = refine(edit mesh, edit borders, 0.3 / grid.cell)
+  moves = push(rubber_sheet(mesh, spacings, grid.corner), borders, [-0.1 * borders.areas()[0]])
+
+  moved = List.filled_by(moves.size, i => mesh.points[i].moved(moves[i]) else panic("it's small"))
+  for triangle in 0..mesh.triangle_count() {
+    expect 100 * mesh.twice_area(triangle, moved) > 85 * mesh.twice_area(triangle, mesh.points)
+  }
 }
