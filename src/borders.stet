@@ -134,6 +134,18 @@ pub fn Ring.twice_signed_area(self, points: [GridPoint]) -> i128 {
   total
 }
 
+// Returns the diagonal of the box around a ring that has corners.
+pub fn Ring.span(self, points: [GridPoint]) -> F64 {
+  var low = points[@corners[0]], high = low
+  for corner in @corners {
+    point = points[corner]
+    low = GridPoint { x: min(low.x, point.x), y: min(low.y, point.y) }
+    high = GridPoint { x: max(high.x, point.x), y: max(high.y, point.y) }
+  }
+
+  low.distance(high)
+}
+
 // Returns each region's area in cells.
 pub fn Borders.areas(self) -> List<F64> {
   claim result.size == @region_count

@@ -28,9 +28,15 @@ const safe_height = 1e5
 // power of how fine it is keeps that sum small, so the detail rides along and keeps its shape.
 const detail_stiffening = 0.75
 
+// A ring is thin if it's this many times as long as it's wide. Its triangles then count as tiny or
+// fine only beside a few times its width. Otherwise most would be stiffened, and the rest would
+// have to do all of its shrinking, and be crushed.
+const thin_aspect = 32.0
+const thin_widths = 4.0
+
 // Returns the mesh as a sheet that resists stretching evenly, and slides along the frame.
-pub fn rubber_sheet(mesh: Mesh, spacings: [F64], corner: GridPoint) -> Net {
-  thicknesses = sheet_thicknesses(mesh, spacings)
+pub fn rubber_sheet(mesh: Mesh, borders: Borders, spacings: [F64], corner: GridPoint) -> Net {
+  thicknesses = sheet_thicknesses(mesh, spacings, thin_scales(borders))
   var springs = List<Spring>()
   for side in 0..mesh.side_count() {
     var stiffness = thicknesses[side / 3] * side_stiffness(mesh, side)
@@ -49,7 +55,7 @@ pub fn rubber_sheet(mesh: Mesh, spacings: [F64], corner: GridPoint) -> Net {
 // Returns how much stiffer than the plain sheet each triangle is. That protects three kinds from
 // being crushed: one that's tiny beside its neighbors, and so bears forces that are large for its
 // size, one in a border's fine detail, and one that's getting too thin for the grid.
-fn sheet_thicknesses(mesh: Mesh, spacings: [F64]) -> List<F64> {
+fn sheet_thicknesses(mesh: Mesh, spacings: [F64], scales: [F64]) -> List<F64> {
   lengths = List.filled_by(mesh.side_count(), side => mesh.length(side))
   var longest_at = List.filled(mesh.points.size, 0.0)
   for side, length in lengths {
@@ -60,11 +66,28 @@ fn sheet_thicknesses(mesh: Mesh, spacings: [F64]) -> List<F64> {
     [a, b, c] = mesh.corners(triangle)
     base = max(lengths[3 * triangle], max(lengths[3 * triangle + 1], lengths[3 * triangle + 2]))
     height = F64(mesh.twice_area(triangle, mesh.points)) / base
-    load = max(longest_at[a], max(longest_at[b], longest_at[c]))
-    fineness = min(spacings[a], min(spacings[b], spacings[c])) / (safe_contrast * base)
+    scale = max(scales[a], max(scales[b], scales[c]))
+    load = min(scale, max(longest_at[a], max(longest_at[b], longest_at[c])))
+    fineness = min(min(scale, spacings[a]), min(spacings[b], spacings[c])) / (safe_contrast * base)
     max(1.0, max(load / (safe_contrast * base), fineness.pow(detail_stiffening)))
       * max(1.0, safe_height / height)
   })
+}
+
+// Returns, for each point, the most that a triangle there is compared with if its ring is thin.
+fn thin_scales(borders: Borders) -> List<F64> {
+  var scales = List.filled(borders.points.size, F64.infinity())
+  for ring in borders.rings {
+    area = F64(ring.twice_signed_area(borders.points).abs()) / 2.0
+    if area == 0.0 { continue }
+
+    length = ring.span(borders.points)
+    width = area / length
+    if length < thin_aspect * width { continue }
+    for corner in ring.corners { scales[corner] = min(scales[corner], thin_widths * width) }
+  }
+
+  scales
 }
 
 fn freedom(at: Int, end: Int) -> F64 {

@@ -15,7 +15,7 @@ fn growth(regions: [Region], shares: [F64]) -> List<F64> {
 
   before = borders.areas()
   wanted = List.filled_by(before.size, i => before[i] * shares[i])
-  moves = push(rubber_sheet(mesh, spacings, grid.corner), borders, wanted)
+  moves = push(rubber_sheet(mesh, borders, spacings, grid.corner), borders, wanted)
   for i, edit point in borders.points { point = point.moved(moves[i]) else panic("it's small") }
 
   after = borders.areas()
@@ -54,7 +54,8 @@ test "a thin region shrinks evenly, however its points are spaced" (seed: Int) {
   var borders = join([strip], page, grid, 1000.0)
   var mesh = triangulate(borders, grid.corner)
   (spacings, _) = refine(edit mesh, edit borders, 0.3 / grid.cell)
-  moves = push(rubber_sheet(mesh, spacings, grid.corner), borders, [-0.1 * borders.areas()[0]])
+  moves =
+    push(rubber_sheet(mesh, borders, spacings, grid.corner), borders, [-0.1 * borders.areas()[0]])
 
   moved = List.filled_by(moves.size, i => mesh.points[i].moved(moves[i]) else panic("it's small"))
   for triangle in 0..mesh.triangle_count() {

@@ -1,6 +1,6 @@
 // Adds points along long edges, so that borders can bend and the ground between them can stretch.
 
-import ./borders { Borders, Ring }
+import ./borders { Borders }
 import ./grid { GridPoint, is_obtuse, turn }
 import ./mesh { Mesh, next, previous }
 import ./terms/frame { keeps_lines }
@@ -13,8 +13,9 @@ const ring_spacing = 0.125
 // Away from a small ring, edges get longer by this much for each unit of distance from it.
 const grading = 1.0
 
-// A corner counts as close to a border if its angle is over 166 degrees, whose cotangent is -4.
-const max_flatness = 4.0
+// A corner counts as close to a border if its angle is over 173 degrees, whose cotangent is -8.
+// With much less, thin layers would get more points each time they slid a little past each other.
+const max_flatness = 8.0
 
 // A point that's added to face a corner is a corner that the next border may have to face. Round a
 // circle of thin regions that could go on for thousands of passes, where most maps need about 20.
@@ -45,7 +46,7 @@ pub fn refine(
   var spacings = List.filled(mesh.points.size, longest)
   for ring in borders.rings {
     if ring.twice_signed_area(borders.points) == 0 { continue }
-    spacing = max(span(ring, borders.points) * ring_spacing, finest_spacing)
+    spacing = max(ring.span(borders.points) * ring_spacing, finest_spacing)
     for corner in ring.corners { spacings[corner] = min(spacings[corner], spacing) }
   }
 
@@ -133,16 +134,4 @@ fn foot_of_close_corner(mesh: Mesh, side: Int) -> F64? {
   corner = mesh.points[mesh.opposite(side)]
   if -corner.to(a).dot(corner.to(b)) <= max_flatness * F64(turn(a, b, corner)) { return none }
   a.to(corner).dot(a.to(b)) / a.to(b).length_squared()
-}
-
-// Returns the diagonal of the box around a ring.
-fn span(ring: Ring, points: [GridPoint]) -> F64 {
-  var low = points[ring.corners[0]], high = low
-  for corner in ring.corners {
-    point = points[corner]
-    low = GridPoint { x: min(low.x, point.x), y: min(low.y, point.y) }
-    high = GridPoint { x: max(high.x, point.x), y: max(high.y, point.y) }
-  }
-
-  low.distance(high)
 }

@@ -84,7 +84,7 @@ fn Progress.run_round(edit self, goals: Goals, limits: Limits) -> Bool {
 
   var borders = copy @borders
   (mesh, spacings, redrawing) = remesh(edit borders, limits)
-  sheet = rubber_sheet(mesh, spacings, limits.corner)
+  sheet = rubber_sheet(mesh, borders, spacings, limits.corner)
   rules = Rules { mesh, corner: limits.corner, targets: goals.targets }
   errors_before = @errors.size
   spec rings = borders.rings
@@ -106,7 +106,7 @@ fn Progress.run_round(edit self, goals: Goals, limits: Limits) -> Bool {
     @errors.push(step.error)
 
     is_finished = @errors.size > limits.max_steps or goals.are_met(borders.areas())
-    if is_finished or step.halvings > 0 or is_strained(mesh, borders.points) { break }
+    if is_finished or step.cuts > 0 or is_strained(mesh, borders.points) { break }
   }
 
   if @errors.size == errors_before { return false }

@@ -8,14 +8,16 @@ import ./springs { Vector }
 import ./targets { total_error }
 import ./terms/frame { is_in_frame }
 
-// A step is tried at full length, and then at half of that, down to about a millionth.
-const max_halvings = 20
+// A step is tried at full length, and then cut to this share again and again, down to about a
+// millionth. Trying a length costs far less than the extra steps that halving would lead to.
+const cut_share = 0.7
+const max_cuts = 39
 
 // A step may not squash a triangle by more than this factor, as it would leave no room for the
 // next.
-const max_squash = 8
+const max_squash = 6
 
-pub data Step { borders: Borders, error: F64, halvings: Int }
+pub data Step { borders: Borders, error: F64, cuts: Int }
 
 // What every step on one mesh is judged by.
 pub data Rules { mesh: read Mesh, corner: GridPoint, targets: [F64] }
@@ -52,14 +54,14 @@ pub fn take_step(rules: Rules, borders: Borders, moves: [Vector], error: F64) ->
       and identical(step.error, total_error(step.borders.areas(), rules.targets))
   }
 
-  for halvings in 0..=max_halvings {
-    points = move_all(borders.points, moves, 1.0.ldexp(-halvings)) else continue
+  for cuts in 0..=max_cuts {
+    points = move_all(borders.points, moves, cut_share.powi(cuts)) else continue
     if not keeps_frame(borders.points, points, rules.corner) { continue }
     if not keeps_triangles(rules.mesh, borders.points, points) { continue }
 
     moved = Borders { ..borders, points }
     new_error = total_error(moved.areas(), rules.targets)
-    if new_error < error { return Step { borders: moved, error: new_error, halvings } }
+    if new_error < error { return Step { borders: moved, error: new_error, cuts } }
   }
 
   none

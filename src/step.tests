@@ -31,12 +31,12 @@ test "a safe step is taken whole" {
 }
 
 test "a step that would fold the map, or all but fold it, is shortened" {
-  expect step_corner(2, vec2(0.0, 600.0), 200_000.0) == (500, 500)
-  expect step_corner(2, vec2(0.0, 390.0), 200_000.0) == (500, 395)
+  expect step_corner(2, vec2(0.0, 600.0), 200_000.0) == (500, 494)
+  expect step_corner(2, vec2(0.0, 390.0), 200_000.0) == (500, 473)
 }
 
 test "a step that would overshoot into a larger error is shortened" {
-  expect step_corner(2, vec2(0.0, 200.0), 60_000.0) == (500, 250)
+  expect step_corner(2, vec2(0.0, 200.0), 60_000.0) == (500, 269)
 }
 
 test "a step that can only raise the error, or leaves the frame's side, isn't taken" {
