@@ -39,8 +39,13 @@ pub Problem is Shown {
   }
 }
 
-// The area is what the outline encloses, less what the holes do.
-pub data CarriedPolygon { polygon: Polygon, area: F64 }
+pub data CarriedPolygon {
+  polygon: Polygon,
+  // This is what the outline encloses, less what the holes do.
+  area: F64,
+  // Whether some ring runs the other way from the one that was given, by the signs of their areas.
+  has_turned_ring: Bool = false,
+}
 
 // Why a line or a polygon can't be carried. Each case has the first point that's at fault.
 pub type CarryProblem = not_finite(Point) | outside_frame(Point)
