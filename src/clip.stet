@@ -48,7 +48,8 @@ fn upright_entry(from: Point, to: Point, frame: Frame) -> Point? {
   Point { x, y }
 }
 
-fn exact(coordinate: F64) -> Integer {
+// Returns a finite coordinate as a whole number. All are scaled alike.
+pub fn exact(coordinate: F64) -> Integer {
   (fraction, exponent) = coordinate.frexp()
   digits = fraction.ldexp(53).to_int() else panic("the coordinate is finite")
   Integer.from_int(digits).shl(fraction_bits + exponent - 53)

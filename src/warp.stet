@@ -10,7 +10,7 @@ import ./snap { least_reach }
 import ./step { is_unfolded }
 import ./straighten { straighten, straighten_where }
 import ./terms/area { shoelace }
-import ./terms/carrying { is_corner, is_finite_line, is_inside, is_lighter }
+import ./terms/carrying { is_corner, is_finite_line, is_inside, is_lighter, is_turned }
 import ./terms/rounds { Round }
 import ./zones { Chart, zones_of }
 
@@ -184,6 +184,13 @@ fn Warp.move_polygon(self, polygon: Polygon, way: Way, leeway: Share) -> Carried
     identical(result.polygon.outline, @draw(outer))
       and identical(result.polygon.holes, inner.map(hole => @draw(hole)))
       and identical(result.area, @grid.area(F64(enclosed) / 2.0))
+  }
+
+  // It says that a ring has turned round just when one of those has.
+  claim if succeeds {
+    result.has_turned_ring
+      == (is_turned(polygon.outline, @move_ring(polygon.outline, way, leeway))
+        or any hole in polygon.holes { is_turned(hole, @move_ring(hole, way, leeway)) })
   }
 
   check_ring(polygon.outline, @frame)

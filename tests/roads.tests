@@ -4,7 +4,9 @@ import cartogram { Cartogram, Frame, Options, Point, Polygon, Region, Share }
 import random { Rng }
 import /src/sketch { page, region, ring }
 import ./atlases { atlas, atlas_frame }
-import ./plain { Edge, area, distance, edges, exact, expect_lighter, holds, line_edges }
+import ./plain {
+  Edge, area, distance, edges, exact, expect_lighter, holds, line_edges, signed_area,
+}
 import ./quilts { quilt, quilt_size }
 
 // A quilt fills its frame, and an atlas has a sea round it.
@@ -324,4 +326,31 @@ test "half a pixel of leeway leaves out most of the points under the default opt
   }
 
   expect kept < added / 10
+}
+
+// The thinnest of these are less than a cell of the grid across, and some have no area.
+fn Journey.sliver(self, edit rng: Rng) -> List<Point> {
+  base = Edge { a: @anywhere(edit rng), b: @anywhere(edit rng) }
+  if rng.chance(0.2) {
+    return [base.a, Point { ..base.b, y: base.a.y }, Point { ..base.a, x: 1.0 }]
+  }
+
+  apex = Edge { a: base.at(rng.float()), b: @anywhere(edit rng) }.at(1e-15.pow(rng.float()))
+  [base.a, base.b, exact(apex)]
+}
+
+test "each carried ring keeps its direction, or the polygon says that one didn't" (
+  seed: Int,
+  is_back: Bool,
+) {
+  journey = Journey(:quilt, seed, is_back)
+  var rng = random.new(seed)
+  for leeway in [0.0, 0.0005, 1.0] {
+    holes = List.filled_by(rng.below(3), _ => journey.sliver(edit rng))
+    given = Polygon { outline: journey.sliver(edit rng), holes }
+    carried = journey.polygon(given, leeway)
+    (before, after) = (given.rings(), carried.polygon.rings())
+    expect carried.has_turned_ring
+      == any i in 0..before.size { signed_area(before[i]) * signed_area(after[i]) < 0.0 }
+  }
 }

@@ -1,8 +1,10 @@
 // What claims mean by the rules for carried lines and polygons.
 
+import ../direction { direction }
 import ../grid { GridPoint }
 import ../nearby { distance_to_segment }
 import ../shapes { Frame, Point, Polygon }
+import ./area { shoelace }
 
 pub spec fn is_finite_line(line: [Point]) -> Bool {
   every point in line { point.x.is_finite() and point.y.is_finite() }
@@ -23,6 +25,12 @@ pub spec fn is_corner(point: Point, polygon: Polygon) -> Bool {
 
 spec fn is_listed(point: Point, ring: [Point]) -> Bool {
   any other in ring { identical(other, point) }
+}
+
+// One ring runs clockwise and the other counterclockwise. A ring with no area runs neither way.
+pub spec fn is_turned(given: [Point], carried: [GridPoint]) -> Bool {
+  (direction(given) > 0 and shoelace(carried) < 0)
+    or (direction(given) < 0 and shoelace(carried) > 0)
 }
 
 // `light` is `full` with the same ends, less some points. Each of those is within `reach` cells of
