@@ -2,8 +2,6 @@
 
 ## Open questions
 - **On the way back, is a point's region the one that I gave, or the snapped one?** It's the snapped one. They differ only where snapping moved a border, so a point may land outside the polygon that I gave, but within `snap` of it. The alternative is to push it on into that polygon, which at a raised `snap` would make round trips miss by many hairs.
-- **May a leeway change the regions that a line passes through?** Leaving out every point that the leeway allows would put a coast road through the land, or skip a region that a road clips. Rule 8 forbids that, and the ticket doesn't lift it, so such points stay. A line that runs along a border then keeps most of its points there, since any shortcut would pass through a region that it only skirted. The alternative is to widen rule 8's hair to the leeway.
-- **May a lighter polygon cross itself?** Rule 9 means that each edge is lightened alone, with no regard to the others. So lines or rings that come within twice the leeway of each other may cross, and a sliver that thin may turn inside out. Its points are still in order, and its area is that of what comes back.
 
 ## Rules that must always hold
 1. Regions that shared a border still share exactly the same border points.
@@ -19,6 +17,7 @@
 11. A lighter line never strays from the full one by more than the leeway.
 12. My own points come back in order, each exactly where carrying it alone puts it.
 13. A good map is never refused as an overlap, at any `snap`. It may have slivers along its borders that are thinner than `snap`.
+14. Each carried ring keeps its direction, or I'm told that one didn't.
 
 ## Other rules
 - Each ring keeps its direction, its starting corner and whether it repeats its first point. A point that's repeated straight away comes back once. In both cases, a point within `snap` counts as a repeat.
@@ -34,7 +33,7 @@
 ### Carrying, there or back
 - With no leeway, any place on a line lands within a hair of the returned line, which has no detours. Points are added where the warp bends it, so a map that took no steps adds none.
 - A line is cut at the frame's sides, which count as inside. The pieces come in order and run the same way, and one with no length is left out. A line that only touches a side from within stays in one piece.
-- A polygon's rings are carried as lines, with their closing edges, and keep their form as a region's do. A polygon with a point outside the frame is refused.
+- A polygon's rings are carried as lines, with their closing edges, and keep their form as a region's do, except that one may turn round. A polygon with a point outside the frame is refused.
 - A coordinate that isn't finite is refused, even in a part of a line that's outside the frame. A refusal gives the first point at fault, taking the outline before the holes.
 - An edge gets the same points in every line or ring that lists it, whichever way it runs, given the same leeway.
 - `snap` doesn't apply to what's carried. Points count as repeats only if the grid can't tell them apart, so a ring that's closed but for rounding noise comes back closed, and a piece within one cell has no length.
@@ -60,3 +59,6 @@
 - A closed line that starts inside the frame and is cut isn't joined up at its start. Its last piece ends where its first begins.
 - A polygon that crosses itself, or whose holes aren't inside it, is carried like any other. Each ring counts for the size of its signed area, so the loops of a figure eight offset each other, and holes that outweigh their outline give less than zero.
 - In a frame that's more than about a million times its size from zero, floats are so coarse that a hair is lost with less than a thousandfold stretch. It's enough that README.md says to subtract an origin.
+- A leeway never changes the regions that a line meets, so a line along a border keeps most of its points there.
+- A lighter ring may cross itself or turn round, since shared edges and the order of my own points come first.
+- Tiny regions may stop short of their targets, since the ending says so.

@@ -17,7 +17,9 @@ pub fn direction(ring: [Point]) -> Int {
   }
 
   doubt = F64(ring.size + 4) * (magnitude * F64.epsilon() + F64.smallest_normal())
-  if total.abs() > doubt { return if total > 0.0 { 1 } else { -1 } }
+  if total.abs() > doubt {
+    return if total > 0.0 { 1 } else { -1 }
+  }
 
   var area = Integer.from_int(0)
   for i, from in ring {

@@ -2,6 +2,7 @@
 
 import ./borders { Borders, Ring }
 import ./clip { clip }
+import ./direction { direction }
 import ./grid { Grid, GridPoint, turn }
 import ./leg { Landmark, Leg, landmarks }
 import ./mesh { Mesh }
@@ -121,7 +122,8 @@ pub fn Warp.carry_line_back(self, line: [Point], leeway: Share = 0.0) -> List<Li
 }
 
 // Returns where a polygon of the original map ended up, and its area there. Each ring is carried as
-// a line, and keeps its direction, its starting corner and whether it repeats its first point.
+// a line, and keeps its starting corner and whether it repeats its first point. A thin one may turn
+// round, and then the result says so.
 pub fn Warp.carry_polygon(self, polygon: Polygon, leeway: Share = 0.0) -> CarriedPolygon
     fails CarryProblem {
   claim succeeds == is_inside(polygon, @frame)
@@ -198,11 +200,19 @@ fn Warp.move_polygon(self, polygon: Polygon, way: Way, leeway: Share) -> Carried
 
   outline = @move_ring(polygon.outline, way, leeway)
   holes = polygon.holes.map(hole => @move_ring(hole, way, leeway))
-  doubled = twice_area(outline) - holes.sum(hole => twice_area(hole))
+  doubled = twice_area(outline).abs() - holes.sum(hole => twice_area(hole).abs())
   CarriedPolygon {
     polygon: Polygon { outline: @draw(outline), holes: holes.map(hole => @draw(hole)) },
     area: @grid.area(F64(doubled) / 2.0),
+    has_turned_ring: has_turned(polygon.outline, outline)
+      or any i, hole in polygon.holes { has_turned(hole, holes[i]) },
   }
+}
+
+fn has_turned(given: [Point], carried: [GridPoint]) -> Bool {
+  claim result == is_turned(given, carried)
+
+  direction(given) * twice_area(carried).sign() < 0
 }
 
 fn check_ring(ring: [Point], frame: Frame) fails CarryProblem {
@@ -223,8 +233,9 @@ fn Warp.move_ring(self, ring: [Point], way: Way, leeway: Share) -> List<GridPoin
   moved
 }
 
+// The result is negative if the ring runs clockwise.
 fn twice_area(ring: [GridPoint]) -> i128 {
-  claim result == shoelace(ring).abs()
+  claim result == shoelace(ring)
 
   var total: i128 = 0
   for i in 2..ring.size {
@@ -233,7 +244,7 @@ fn twice_area(ring: [GridPoint]) -> i128 {
     total += turn(ring[0], ring[i - 1], ring[i])
   }
 
-  total.abs()
+  total
 }
 
 fn Warp.draw(self, path: [GridPoint]) -> List<Point> { path.map(at => @grid.point(at)) }
