@@ -15,7 +15,7 @@ const max_cuts = 39
 
 // A step may not squash a triangle by more than this factor, as it would leave no room for the
 // next.
-const max_squash = 6
+const max_squash = 7
 
 pub data Step { borders: Borders, error: F64, cuts: Int }
 
