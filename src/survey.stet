@@ -5,6 +5,9 @@ import ./borders { Borders }
 import ./grid { GridPoint, turn }
 import ./nearby { distance_to_segment }
 
+// Rounding both sides of a sliver to the grid can make it nearly this many cells thicker.
+const rounding = 1.5
+
 // Two regions that both claim the ground near a point. They're the same if its own rings disagree.
 pub data Clash { one: Int, other: Int, near: GridPoint }
 
@@ -32,6 +35,8 @@ pub fn Survey.new(given: Borders, reach: F64) -> Survey {
   Survey { regions, reach }
 }
 
+fn Survey.limit(self) -> F64 { @reach + rounding }
+
 // Says whether two edges cut across each other. In a sliver, one ends within reach of the other.
 pub fn Survey.is_clear_crossing(
   self,
@@ -40,7 +45,7 @@ pub fn Survey.is_clear_crossing(
 ) -> Bool {
   [(one, other), (other, one)].all((((a, b), (c, d))) => {
     turn(a, b, c).sign() * turn(a, b, d).sign() < 0
-      and min(distance_to_segment(c, a, b), distance_to_segment(d, a, b)) > @reach
+      and min(distance_to_segment(c, a, b), distance_to_segment(d, a, b)) > @limit()
   })
 }
 
@@ -51,19 +56,19 @@ pub fn Survey.clash_at(self, point: GridPoint, regions: [Int]) -> Clash? {
   for region in regions {
     var layers = 0, is_twisted = false, depth = F64.infinity()
     for trail in @regions[region] {
-      (winding, clearance) = trail.look_from(point, @reach)
+      (winding, clearance) = trail.look_from(point, @limit())
       layers += if trail.is_hole { -winding } else { winding }
       is_twisted = is_twisted or winding is not 0..=1
       depth = min(depth, clearance)
     }
 
-    if (is_twisted or layers is not 0..=1) and 2.0 * depth > @reach {
+    if (is_twisted or layers is not 0..=1) and 2.0 * depth > @limit() {
       return Clash { one: region, other: region, near: point }
     }
 
     if layers < 1 { continue }
     if deepest is some((other, its_depth)) {
-      if depth + its_depth > @reach { return Clash { one: region, other, near: point } }
+      if depth + its_depth > @limit() { return Clash { one: region, other, near: point } }
       if depth < its_depth { continue }
     }
 

@@ -122,6 +122,13 @@ test "a map with no overlap, or only slivers, is joined, and no border moves far
   }
 }
 
+test "rounding to the grid doesn't make a sliver an overlap, even if `snap` is only a few cells" {
+  var rng = random.new(each(0..20))
+  snap = 1.0.ldexp(each(-39, -38, -37))
+  given = shaken(shards(82, 12, 0.04), page, 4.99 * snap, edit rng)
+  expect cartogram.resize(given, page, Options { snap, max_steps: 0 }) succeeds
+}
+
 test "a shared border stays shared at any `snap`, whatever points its two sides list" (seed: Int) {
   var rng = random.new(seed)
   snap = any_snap(edit rng)
