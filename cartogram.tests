@@ -1,4 +1,4 @@
-import ./src/sketch { page, region, ring }
+import ./test/helpers/sketch { page, region, ring }
 
 const coarse = Options { detail: 8 }
 

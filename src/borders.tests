@@ -1,4 +1,4 @@
-import ./sketch { page, region, ring }
+import /test/helpers/sketch { page, region, ring }
 
 fn joined(regions: [Region]) -> Borders { join(regions, page, Grid(page), 1000.0) }
 

@@ -1,4 +1,4 @@
-import ./sketch { page, ring }
+import /test/helpers/sketch { page, ring }
 
 fn parts(text: Str) -> List<List<Point>> { text.split('+').map(part => ring(part)) }
 

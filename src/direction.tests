@@ -1,4 +1,4 @@
-import ./sketch { ring }
+import /test/helpers/sketch { ring }
 
 test "a ring's direction is exact, however small its area is" {
   expect direction(ring("1,1 2,2 3,3.0000000000000004")) == 1

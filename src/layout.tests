@@ -2,7 +2,7 @@ import ./borders { join }
 import ./grid { Grid }
 import ./mesh { expect_tiling }
 import ./shapes { Point, Polygon, Region }
-import ./sketch { page, region }
+import /test/helpers/sketch { page, region }
 
 fn check(regions: [Region]) { _ = join(regions, page, Grid(page), 1000.0) }
 

@@ -4,7 +4,7 @@ import ./grid { Grid }
 import ./layout { triangulate }
 import ./refine { refine }
 import ./shapes { Point, Polygon, Region }
-import ./sketch { page, region }
+import /test/helpers/sketch { page, region }
 
 // Asks for each region to grow by a small share of its area, and returns the shares that they do.
 fn growth(regions: [Region], shares: [F64]) -> List<F64> {

@@ -4,7 +4,7 @@ import ./grid { Grid }
 import ./layout { triangulate }
 import ./mesh { expect_tiling }
 import ./shapes { Point, Polygon, Region }
-import ./sketch { page, region }
+import /test/helpers/sketch { page, region }
 
 // Refines a map until no border's edge is longer than 1, and returns the regions' outlines.
 fn refined(regions: [Region]) -> (Mesh, List<List<Point>>) {

@@ -5,7 +5,7 @@ import ./layout { triangulate }
 import ./pressure { rubber_sheet }
 import ./refine { refine }
 import ./shapes { Point, Polygon, Region }
-import ./sketch { page }
+import /test/helpers/sketch { page }
 
 test "springs in a row share a pull, and a held axis doesn't move" {
   springs = [Spring { a: 0, b: 1, stiffness: 1.0 }, Spring { a: 1, b: 2, stiffness: 0.5 }]

@@ -1,5 +1,5 @@
 import cartogram
-import ./sketch { page, region }
+import /test/helpers/sketch { page, region }
 
 // Rounding can do this to an edge where the ground is squeezed to almost nothing.
 test "an edge whose ends landed on one point isn't lightened to nothing" {

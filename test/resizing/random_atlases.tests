@@ -1,8 +1,8 @@
 // Checks the rules on maps with dozens of curved and jagged regions, under the default options.
 
 import cartogram { Cartogram, Options, Point, Polygon }
-import ./atlases { Atlas, atlas, atlas_frame }
-import ./plain { area, edges, has_cut, holds, signed_area }
+import ../maps/atlases { Atlas, atlas, atlas_frame }
+import ../helpers/plain { area, edges, has_cut, holds, signed_area }
 
 // A point's exact bits, which can be a key.
 type Place = (u64, u64)

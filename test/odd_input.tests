@@ -2,7 +2,7 @@
 
 import cartogram { Frame, Options, Point, Polygon, Region }
 import random
-import ./plain { Edge, area, distance, edges, holds, line_edges }
+import ../test/helpers/plain { Edge, area, distance, edges, holds, line_edges }
 
 fn square_frame(low: F64, high: F64) -> Frame {
   Frame { min: Point { x: low, y: low }, max: Point { x: high, y: high } }

@@ -1,9 +1,9 @@
 // Carries lines and polygons with a leeway, through the warp of one small map, and back.
 
 import cartogram { Cartogram, Point }
-import /src/sketch { ring }
-import ./carrying { at, only, polygon, run, there, west_and_east }
-import ./plain { area, edges, expect_lighter, holds, line_edges, signed_area }
+import /test/helpers/sketch { ring }
+import ./examples { at, only, polygon, run, there, west_and_east }
+import ../helpers/plain { area, edges, expect_lighter, holds, line_edges, signed_area }
 
 fn carry(map: Cartogram, text: Str, leeway: F64) -> List<Point> {
   only(map.warp.carry_line(ring(text), leeway))

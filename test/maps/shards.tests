@@ -3,8 +3,8 @@
 import cartogram { Point, Polygon, Region }
 import math { pi }
 import random { Rng }
-import /src/sketch { ring }
-import ./plain { area, distance, exact, line_edges }
+import /test/helpers/sketch { ring }
+import ../helpers/plain { area, distance, exact, line_edges }
 
 pub const coast = "1.1,1.3 8.8,1.05 9.1,8.7 1.4,9"
 

@@ -1,9 +1,9 @@
 // Pins what happens to odd but allowed shapes, and the words in which problems are shown.
 
 import cartogram { Options, Region }
-import /src/sketch { page, region, ring }
-import ./carrying { at, polygon, there, west_and_east }
-import ./plain { distance, holds, signed_area }
+import /test/helpers/sketch { page, region, ring }
+import ../test/carrying/examples { at, polygon, there, west_and_east }
+import ../test/helpers/plain { distance, holds, signed_area }
 
 const west_square = "3,4 5,4 5,6 3,6"
 const east_square = "5,4 7,4 7,6 5,6"

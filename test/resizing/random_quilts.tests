@@ -1,9 +1,9 @@
-// Checks each rule in NOTES.md on random maps, as a user of the package would see them.
+// Checks the rules of resizing on small, awkward random maps, as a user would see them.
 
 import cartogram { Cartogram, Frame, Options, Point, Polygon, Region }
 import random { Rng }
-import ./plain { area, contact, edges, holds }
-import ./quilts { quilt, quilt_size }
+import ../helpers/plain { area, contact, edges, holds }
+import ../maps/quilts { quilt, quilt_size }
 
 // A quilt either fills its frame, or is tilted so that rounding takes corners off their edges.
 type Setting = tight | tilted

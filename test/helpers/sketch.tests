@@ -1,6 +1,6 @@
 // Short ways to write a map in a test.
 
-import ./shapes { Frame, Point, Polygon, Region }
+import ../../src/shapes { Frame, Point, Polygon, Region }
 
 pub const page = Frame { min: Point { x: 0.0, y: 0.0 }, max: Point { x: 10.0, y: 10.0 } }
 

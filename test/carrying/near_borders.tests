@@ -3,10 +3,10 @@
 import cartogram { Frame, Options, Point, Polygon, Region }
 import math { tau }
 import random { Rng }
-import /src/sketch { page, region, ring }
-import ./carrying { at, only, there }
-import ./plain { edges, exact, holds }
-import ./shards { shards }
+import /test/helpers/sketch { page, region, ring }
+import ./examples { at, only, there }
+import ../helpers/plain { edges, exact, holds }
+import ../maps/shards { shards }
 
 test "a town stays in a region that shrinks a lot" {
   set_time_limit(120s)

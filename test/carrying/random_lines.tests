@@ -2,12 +2,12 @@
 
 import cartogram { Cartogram, Frame, Options, Point, Polygon, Region, Share }
 import random { Rng }
-import /src/sketch { page, region, ring }
-import ./atlases { atlas, atlas_frame }
-import ./plain {
+import /test/helpers/sketch { page, region, ring }
+import ../maps/atlases { atlas, atlas_frame }
+import ../helpers/plain {
   Edge, area, distance, edges, exact, expect_lighter, holds, line_edges, signed_area,
 }
-import ./quilts { quilt, quilt_size }
+import ../maps/quilts { quilt, quilt_size }
 
 // A quilt fills its frame, and an atlas has a sea round it.
 type Source = quilt | atlas

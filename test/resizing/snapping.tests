@@ -3,11 +3,11 @@
 import cartogram { Frame, Options, Point, Polygon, Region }
 import math { tau }
 import random { Rng }
-import /src/sketch { page, region, ring }
-import ./atlases { atlas, atlas_frame }
-import ./plain { Edge, area, contact, distance, edges, exact, has_cut, holds }
-import ./quilts { quilt, quilt_size }
-import ./shards { coast, shards }
+import /test/helpers/sketch { page, region, ring }
+import ../maps/atlases { atlas, atlas_frame }
+import ../helpers/plain { Edge, area, contact, distance, edges, exact, has_cut, holds }
+import ../maps/quilts { quilt, quilt_size }
+import ../maps/shards { coast, shards }
 
 test "corners that crowd within `snap` of each other's edges don't make an overlap" {
   regions = [

@@ -1,8 +1,8 @@
 // Carries points, lines and polygons through the warp of one small map, and back.
 
 import cartogram { Cartogram, Point, Polygon }
-import /src/sketch { page, region, ring }
-import ./plain { Edge, area, distance, edges, holds, line_edges, signed_area }
+import /test/helpers/sketch { page, region, ring }
+import ../helpers/plain { Edge, area, distance, edges, holds, line_edges, signed_area }
 
 const hair = 0.00001
 

@@ -2,10 +2,10 @@
 
 import cartogram { Cartogram, Frame, Point }
 import random
-import /src/sketch { page, region, ring }
-import ./carrying { at, there }
-import ./plain { distance, line_edges }
-import ./towns { outbreak }
+import /test/helpers/sketch { page, region, ring }
+import ./examples { at, there }
+import ../helpers/plain { distance, line_edges }
+import ./near_borders { outbreak }
 
 fn miss(map: Cartogram, point: Point) -> F64 {
   distance(map.warp.carry_back(there(map, point)) else panic("it's in the frame"), point)

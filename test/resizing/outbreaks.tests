@@ -2,10 +2,10 @@
 
 import cartogram { Frame, Region }
 import random
-import /src/sketch { page }
-import ./carrying { at }
-import ./shards { shards }
-import ./towns { outbreak }
+import /test/helpers/sketch { page }
+import ../carrying/examples { at }
+import ../maps/shards { shards }
+import ../carrying/near_borders { outbreak }
 
 test "a lone value takes no more steps than ordinary values do" {
   set_time_limit(120s)
