@@ -1,10 +1,8 @@
 import ./test/helpers/sketch { page, region, ring }
+import ./test/maps/speck { speck_in_land }
+import ./test/maps/west_and_east { east_square, pair }
 
 const coarse = Options { detail: 8 }
-
-fn pair(left: F64?, right: F64?) -> List<Region> {
-  [region("left", "3,4 5,4 5,6 3,6", left), region("right", "5,4 7,4 7,6 5,6", right)]
-}
 
 test "areas end up in proportion to the values" {
   map = resize(pair(3.0, 1.0), page, coarse)
@@ -49,7 +47,7 @@ test "regions that all lack a value come back as they were" {
   regions = pair(none, none)
   map = resize(regions, page, Options { on_missing: :keep_area })
   expect map.regions.map(it => it.polygons) == regions.map(it => it.polygons)
-  expect map.missing == ["left", "right"] and map.total_errors == [0.0]
+  expect map.missing == ["West", "East"] and map.total_errors == [0.0]
 }
 
 test "regions that share a name keep their own values" {
@@ -69,10 +67,7 @@ test "a gap is closed if it's within `snap`, and otherwise stays open" {
 }
 
 test "a ring that's closed but for rounding noise comes back closed" {
-  regions = [
-    region("a", "3,4 5,4 5,6 3,6 3,4.000000000000001", 3.0),
-    region("b", "5,4 7,4 7,6 5,6"),
-  ]
+  regions = [region("a", "3,4 5,4 5,6 3,6 3,4.000000000000001", 3.0), region("b", east_square)]
   outline = resize(regions, page, coarse).regions[0].polygons[0].outline
   expect outline.first() == outline.last()
 }
@@ -80,7 +75,7 @@ test "a ring that's closed but for rounding noise comes back closed" {
 test "a ring or a spike with no area is carried along" {
   regions = [
     region("a", "3,4 5,4 5,6 3,6 3,5 2,5 3,5 + 1,1 + 8,8 9,9", 9.0),
-    region("b", "5,4 7,4 7,6 5,6"),
+    region("b", east_square),
   ]
 
   map = resize(regions, page, coarse)
@@ -108,9 +103,7 @@ test "hairline gaps and specks of detail don't hold the map back" {
 }
 
 test "a speck can grow a millionfold, and a strip can shrink as much" {
-  speck = "4,4 4.003,4 4.003,4.003 4,4.003"
-  enclave: List<Region> = [region("land", "2,2 8,2 8,8 2,8 / {speck}"), region("speck", speck)]
-  expect resize(each(enclave, pair(1.0, 1e-6)), page, coarse).ending == :within_tolerance
+  expect resize(each(speck_in_land(), pair(1.0, 1e-6)), page, coarse).ending == :within_tolerance
 }
 
 test "a region's corners are carried to exactly where the region has them" {

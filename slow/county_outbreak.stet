@@ -1,7 +1,7 @@
 // Gives one of the 3,025 wiggly counties all the value. Run it with `stet build`, to optimize it.
 
 import cartogram { Region }
-import /test/large_map { counties_across, county }
+import /test/maps/counties { counties_across, county }
 import /test/outbreak { is_resized_briskly }
 
 fn main() -> u8 {

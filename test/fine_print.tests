@@ -1,17 +1,15 @@
 // Pins what happens to odd but allowed shapes, and the words in which problems are shown.
 
 import cartogram { Options, Region }
-import /test/helpers/sketch { page, region, ring }
-import ../test/carrying/examples { at, polygon, there, west_and_east }
-import ../test/helpers/plain { distance, holds, signed_area }
-
-const west_square = "3,4 5,4 5,6 3,6"
-const east_square = "5,4 7,4 7,6 5,6"
+import ./carrying/examples { there }
+import ./helpers/plain { distance, holds, signed_area }
+import ./helpers/sketch { at, page, polygon, region }
+import ./maps/west_and_east { east_square, pair, resized_pair, west_square }
 
 // That's a distance of 0.01.
 const raised_snap = Options { snap: 0.001 }
 
-fn pair(west: Str, east: Str) -> List<Region> {
+fn reshaped_pair(west: Str, east: Str) -> List<Region> {
   [region("West", west, 300.0), region("East", east, 100.0)]
 }
 
@@ -24,7 +22,7 @@ fn refusal(regions: [Region], options: Options = Options {}) -> Text {
 const islet = "1,1 1.004,1 1.004,1.004 1,1.004"
 
 test "an island that's smaller than `snap` comes back as a point" {
-  map = cartogram.resize(pair("{west_square} + {islet}", east_square), page, raised_snap)
+  map = cartogram.resize(reshaped_pair("{west_square} + {islet}", east_square), page, raised_snap)
   expect map.ending == :within_tolerance and map.regions[0].original_area == 4.0
 
   [_, island] = map.regions[0].polygons else panic("West has two polygons")
@@ -33,13 +31,13 @@ test "an island that's smaller than `snap` comes back as a point" {
 }
 
 test "a region that's smaller than `snap` is refused" {
-  regions = pair(west_square, east_square) + [region("Isle", islet, 1.0)]
+  regions = pair(300.0, 100.0) + [region("Isle", islet, 1.0)]
   expect refusal(regions, raised_snap) == "Isle has no area to resize"
 }
 
 test "a hole that's listed under the wrong polygon comes back there" {
   west = "{west_square} + 1,1 2,1 2,2 1,2 / 3.5,4.5 4.5,4.5 4.5,5.5 3.5,5.5"
-  map = cartogram.resize(pair(west, east_square), page)
+  map = cartogram.resize(reshaped_pair(west, east_square), page)
   expect map.ending == :within_tolerance
   expect map.regions[0].original_area == 4.0 and map.regions[0].target_area == 6.0
   expect map.regions[0].polygons.map(it => it.holes.size) == [0, 1]
@@ -59,7 +57,7 @@ test "a lake that's given as a region with no value keeps its area" {
 }
 
 test "on the way back, a point lands in the snapped region" {
-  regions = pair(west_square, "5.005,4 7,4 7,6 5.005,6")
+  regions = reshaped_pair(west_square, "5.005,4 7,4 7,6 5.005,6")
   map = cartogram.resize(regions, page, raised_snap)
   expect map.regions.map(it => it.original_area) == [4.0, 4.0]
 
@@ -74,14 +72,15 @@ test "on the way back, a point lands in the snapped region" {
 
 test "a needle is refused, unless it cuts across the border at a corner" {
   needle = "3,4 4,4 4,5 6,5 4,5.001 4,6 3,6"
-  expect refusal(pair(needle, east_square), raised_snap) == "West and East overlap, near 5, 5"
+  expect refusal(reshaped_pair(needle, east_square), raised_snap)
+    == "West and East overlap, near 5, 5"
 
-  map = cartogram.resize(pair(needle, "{east_square} 5,5"), page, raised_snap)
+  map = cartogram.resize(reshaped_pair(needle, "{east_square} 5,5"), page, raised_snap)
   expect map.ending == :within_tolerance and map.regions.map(it => it.original_area) == [2.0, 4.0]
 }
 
 test "a carried figure eight has no area, and a hole may outweigh its outline" {
-  map = west_and_east(100.0)
+  map = resized_pair(100.0)
   expect map.total_errors.size == 1
 
   (text, area) = each(("1,1 3,3 3,1 1,3", 0.0), ("1,1 2,1 2,2 1,2 / 7,7 9,7 9,9 7,9", -3.0))
@@ -90,7 +89,7 @@ test "a carried figure eight has no area, and a hole may outweigh its outline" {
 }
 
 test "a ring that crosses itself may turn round with no leeway" {
-  (warp, given) = (west_and_east().warp, polygon("3,4 7,6.1 7,4 3,6"))
+  (warp, given) = (resized_pair().warp, polygon("3,4 7,6.1 7,4 3,6"))
   (carried, returned) = (warp.carry_polygon(given), warp.carry_polygon_back(given))
   expect (signed_area(given.outline) + 0.2).abs() <= 1e-9
   expect (signed_area(carried.polygon.outline) - 1.88).abs() <= 0.01 and carried.has_turned_ring
@@ -99,12 +98,11 @@ test "a ring that crosses itself may turn round with no leeway" {
 }
 
 test "problems are shown in plain words" {
-  unvalued = pair(west_square, east_square).map(it => Region { ..it, value: none })
-  expect refusal(unvalued) == "these regions have no value: West, East"
-  expect refusal(pair(west_square, "5,4 10.000000000000002,4 10.000000000000002,6 5,6"))
+  expect refusal(pair(none, none)) == "these regions have no value: West, East"
+  expect refusal(reshaped_pair(west_square, "5,4 10.000000000000002,4 10.000000000000002,6 5,6"))
     == "East has a point outside the frame, at 10.000000000000002, 4"
   expect refusal([region("West", "3,4 5,6 5,4 3,6", 300.0)])
     == "West crosses itself or has a misplaced ring, near 4, 5"
-  expect west_and_east().warp.carry_polygon(polygon("9,4 11,5 9,6")) fails problem
+  expect resized_pair().warp.carry_polygon(polygon("9,4 11,5 9,6")) fails problem
     and "{problem}" == "the polygon has a point outside the frame, at 11, 5"
 }

@@ -1,12 +1,9 @@
 // Whatever a caller passes is either refused or resized soundly.
 
-import cartogram { Frame, Options, Point, Polygon, Region }
+import cartogram { Options, Point, Polygon, Region }
 import random
-import ../test/helpers/plain { Edge, area, distance, edges, holds, line_edges }
-
-fn square_frame(low: F64, high: F64) -> Frame {
-  Frame { min: Point { x: low, y: low }, max: Point { x: high, y: high } }
-}
+import ./helpers/plain { Edge, area, distance, edges, holds, line_edges }
+import ./helpers/sketch { square_frame }
 
 // A few rings on so few places often cross, overlap, double back or have no area.
 fn scribbles(seed: Int) -> List<Region> {

@@ -1,17 +1,11 @@
 // Carries points, lines and polygons through the warp of one small map, and back.
 
 import cartogram { Cartogram, Point, Polygon }
-import /test/helpers/sketch { page, region, ring }
 import ../helpers/plain { Edge, area, distance, edges, holds, line_edges, signed_area }
+import ../helpers/sketch { at, polygon, ring }
+import ../maps/west_and_east { east_square, resized_pair, west_square }
 
 const hair = 0.00001
-
-pub fn west_and_east(west: F64 = 300.0) -> Cartogram {
-  regions = [region("West", "3,4 5,4 5,6 3,6", west), region("East", "5,4 7,4 7,6 5,6", 100.0)]
-  cartogram.resize(regions, page)
-}
-
-pub fn at(x: F64, y: F64) -> Point { Point { x, y } }
 
 pub fn there(map: Cartogram, point: Point) -> Point {
   map.warp.carry(point) else panic("it's in the frame")
@@ -22,7 +16,7 @@ fn back(map: Cartogram, point: Point) -> Point {
 }
 
 test "a point that's carried there and back, or back and there, ends where it began" {
-  map = west_and_east()
+  map = resized_pair()
   expect distance(there(map, at(6.0, 5.0)), at(6.0, 5.0)) > 0.1
   for point in ring("6,5 5,4 0,0 10,10 0,3 4,10 0.1,9.9") {
     expect distance(back(map, there(map, point)), point) <= hair
@@ -31,7 +25,7 @@ test "a point that's carried there and back, or back and there, ends where it be
 }
 
 test "a point outside the frame can't be carried back" {
-  map = west_and_east()
+  map = resized_pair()
   for x in [11.0, -1e-300, F64.nan()] { expect map.warp.carry_back(at(x, 5.0)) is none }
 }
 
@@ -41,7 +35,7 @@ pub fn only(pieces: [List<Point>]) -> List<Point> {
 }
 
 test "a road across both regions follows the warp, and is the same either way" {
-  map = west_and_east()
+  map = resized_pair()
   road = Edge { a: at(1.0, 5.0), b: at(9.0, 5.0) }
   piece = only(map.warp.carry_line([road.a, road.b]))
   expect piece.first() == there(map, road.a) and piece.last() == there(map, road.b)
@@ -62,7 +56,7 @@ test "a road across both regions follows the warp, and is the same either way" {
 }
 
 test "a coast road touches neither region, though a straight line between its ends would" {
-  map = west_and_east()
+  map = resized_pair()
   piece = only(map.warp.carry_line(ring("2,6.001 8,6.001")))
   for it in map.regions {
     expect not holds(it.polygons, piece[0])
@@ -77,7 +71,7 @@ test "a coast road touches neither region, though a straight line between its en
 }
 
 test "a river that runs off the map comes back in pieces" {
-  map = west_and_east()
+  map = resized_pair()
   pieces = map.warp.carry_line(ring("-5,2 5,2 5,-3 8,-3 8,2"))
   expect pieces.size == 2
   expect pieces[0].first() == there(map, at(0.0, 2.0))
@@ -88,14 +82,14 @@ test "a river that runs off the map comes back in pieces" {
 }
 
 test "the frame's sides count as inside" {
-  map = west_and_east()
+  map = resized_pair()
   line = ring("-1,0 11,0")
   piece = only(each(map.warp.carry_line(line), map.warp.carry_line_back(line)))
   expect piece == ring("0,0 10,0")
 }
 
 test "a line with no length in the frame gives no pieces" {
-  map = west_and_east()
+  map = resized_pair()
   for text in ["-1,-1 -1,11", "-1,1 1,-1", "5,-1 5,0 6,-1", "2,2 2,2", "2,2", ""] {
     expect map.warp.carry_line(ring(text)).is_empty()
     expect map.warp.carry_line_back(ring(text)).is_empty()
@@ -103,7 +97,7 @@ test "a line with no length in the frame gives no pieces" {
 }
 
 test "a closed line stays closed, unless it's cut" {
-  map = west_and_east()
+  map = resized_pair()
   piece = only(map.warp.carry_line(ring("2,2 8,3 5,5 2,2")))
   expect piece.first() == piece.last()
 
@@ -112,7 +106,7 @@ test "a closed line stays closed, unless it's cut" {
 }
 
 test "a line with a coordinate that isn't finite is refused" {
-  map = west_and_east()
+  map = resized_pair()
   for x in [F64.nan(), F64.infinity(), -F64.infinity()] {
     for line in [[at(1.0, 1.0), at(x, 1.0)], [at(-1.0, x), at(-1.0, 1.0)]] {
       expect map.warp.carry_line(line) fails :not_finite(_)
@@ -122,7 +116,7 @@ test "a line with a coordinate that isn't finite is refused" {
 }
 
 test "a map that took no steps adds no points to a line" {
-  map = west_and_east(100.0)
+  map = resized_pair(100.0)
   expect map.total_errors.size == 1
   expect only(map.warp.carry_line(ring("1,1 1,1 9,9"))) == ring("1,1 9,9")
   expect only(map.warp.carry_line_back(ring("1,1 1,1 9,9"))) == ring("1,1 9,9")
@@ -131,13 +125,11 @@ test "a map that took no steps adds no points to a line" {
 // Unless kinks are straightened, this one gets hundreds of thousands.
 test "a line along a border gets about as many points as the border, even after many steps" {
   set_time_limit(120s)
-  map = west_and_east(1e8)
+  map = resized_pair(1e8)
   border = map.regions[1].polygons[0].outline
-  expect only(map.warp.carry_line(ring("5,4 7,4 7,6 5,6 5,4"))).size < 2 * border.size
+  expect only(map.warp.carry_line(ring("{east_square} 5,4"))).size < 2 * border.size
   expect only(map.warp.carry_line_back(border)).size < 2 * border.size
 }
-
-pub fn polygon(text: Str) -> Polygon { region("", text).polygons[0] }
 
 // Returns the points of a ring from one of them to a later one.
 pub fn run(points: [Point], from: Point, to: Point) -> List<Point> {
@@ -146,7 +138,7 @@ pub fn run(points: [Point], from: Point, to: Point) -> List<Point> {
 }
 
 test "districts keep their form, share their edge and add up to their region" {
-  map = west_and_east()
+  map = resized_pair()
   left = map.warp.carry_polygon(polygon("3,4 3,6 4,6 4,4"))
   right = map.warp.carry_polygon(polygon("5,4 5,6 4,6 4,4 5,4"))
   (open, closed) = (left.polygon.outline, right.polygon.outline)
@@ -160,23 +152,23 @@ test "districts keep their form, share their edge and add up to their region" {
 }
 
 test "a closing edge is carried like any other, whichever way it runs" {
-  map = west_and_east()
+  map = resized_pair()
   given = ring(each("4,4 5,4 5,6 4,6", "4,6 5,6 5,4 4,4"))
   outline = map.warp.carry_polygon(Polygon { outline: given }).polygon.outline
   expect outline + [outline[0]] == only(map.warp.carry_line(given + [given[0]]))
 }
 
 test "a polygon's area is its outline's, less its holes'" {
-  map = west_and_east()
-  sea = map.warp.carry_polygon(polygon("0,0 10,0 10,10 0,10 / 3,4 5,4 5,6 3,6"))
+  map = resized_pair()
+  sea = map.warp.carry_polygon(polygon("0,0 10,0 10,10 0,10 / {west_square}"))
   expect sea.area.is_near(100.0 - map.regions[0].area, 1e-9)
   expect sea.area.is_near(area([sea.polygon]), 1e-12)
 }
 
 test "a resized region is carried back to where it was" {
-  map = west_and_east()
+  map = resized_pair()
   east = map.warp.carry_polygon_back(map.regions[1].polygons[0])
-  square = edges([polygon("5,4 7,4 7,6 5,6")])
+  square = edges([polygon(east_square)])
   for edge in edges([east.polygon]) {
     expect square.any(side => side.distance(edge.a) <= hair and side.distance(edge.b) <= hair)
   }
@@ -185,7 +177,7 @@ test "a resized region is carried back to where it was" {
 }
 
 test "a polygon with a point outside the frame is refused, and the first is given" {
-  map = west_and_east()
+  map = resized_pair()
   for text in ["9,4 11,5 9,6", "9,4 11,5 12,6 / 13,5", "1,1 9,1 9,9 / 5,4 11,5 6,5"] {
     expect map.warp.carry_polygon(polygon(text)) fails :outside_frame(it) and it == at(11.0, 5.0)
     expect map.warp.carry_polygon_back(polygon(text)) fails :outside_frame(it)
@@ -194,7 +186,7 @@ test "a polygon with a point outside the frame is refused, and the first is give
 }
 
 test "a polygon with a coordinate that isn't finite is refused" {
-  map = west_and_east()
+  map = resized_pair()
   bad = ring("1,1 2,1") + [at(2.0, each(F64.nan(), F64.infinity()))]
   for it in [Polygon { outline: bad }, Polygon { outline: ring("0,0 9,0 9,9"), holes: [bad] }] {
     expect map.warp.carry_polygon(it) fails :not_finite(_)
@@ -203,7 +195,7 @@ test "a polygon with a coordinate that isn't finite is refused" {
 }
 
 test "a ring that has repeats or no area keeps its form" {
-  map = west_and_east(100.0)
+  map = resized_pair(100.0)
   (given, expected) = each(
     ("", ""),
     ("2,2", "2,2"),

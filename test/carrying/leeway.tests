@@ -1,16 +1,17 @@
 // Carries lines and polygons with a leeway, through the warp of one small map, and back.
 
 import cartogram { Cartogram, Point }
-import /test/helpers/sketch { ring }
-import ./examples { at, only, polygon, run, there, west_and_east }
 import ../helpers/plain { area, edges, expect_lighter, holds, line_edges, signed_area }
+import ../helpers/sketch { at, polygon, ring }
+import ../maps/west_and_east { resized_pair }
+import ./examples { only, run, there }
 
 fn carry(map: Cartogram, text: Str, leeway: F64) -> List<Point> {
   only(map.warp.carry_line(ring(text), leeway))
 }
 
 test "a leeway of 0 leaves nothing out, and a larger one leaves out more" {
-  map = west_and_east()
+  map = resized_pair()
   full = only(map.warp.carry_line(ring("1,2 9,2")))
   expect full.size == 206 and carry(map, "1,2 9,2", 0.0) == full
 
@@ -22,7 +23,7 @@ test "a leeway of 0 leaves nothing out, and a larger one leaves out more" {
 }
 
 test "a road across both regions is lighter there and back" {
-  (warp, road) = (west_and_east().warp, ring("1,5 9,5"))
+  (warp, road) = (resized_pair().warp, ring("1,5 9,5"))
   (full, full_back) = (only(warp.carry_line(road)), only(warp.carry_line_back(road)))
   expect full.size == 212 and full_back.size == 223
 
@@ -34,14 +35,14 @@ test "a road across both regions is lighter there and back" {
 }
 
 test "a line's own points stay at any leeway" {
-  map = west_and_east()
+  map = resized_pair()
   piece = carry(map, "1,1 3,1 5,1 9,1", 1.0)
   own = ring("1,1 3,1 5,1 9,1").map(point => there(map, point))
   expect piece.size <= 10 and piece.filter(point => own.has(point)) == own
 }
 
 test "the ends where the frame cuts a line stay" {
-  (map, river) = (west_and_east(), ring("-5,2 5,2 5,-3 8,-3 8,2"))
+  (map, river) = (resized_pair(), ring("-5,2 5,2 5,-3 8,-3 8,2"))
   (pieces, full) = (map.warp.carry_line(river, 0.001), map.warp.carry_line(river))
   expect pieces.size == 2 and pieces.sum(piece => piece.size) <= 30
   for i, piece in pieces { expect_lighter(piece, full[i], 0.01) }
@@ -49,7 +50,7 @@ test "the ends where the frame cuts a line stay" {
 }
 
 test "a lighter polygon keeps its form, and has its own area" {
-  (map, given) = (west_and_east(), polygon("1,1 9,1 9,9 1,9 1,1 / 2,2 2,8 8,8 8,2"))
+  (map, given) = (resized_pair(), polygon("1,1 9,1 9,9 1,9 1,1 / 2,2 2,8 8,8 8,2"))
   (light, full) = (map.warp.carry_polygon(given, 0.001), map.warp.carry_polygon(given))
   expect (full.area - 28.103).abs() < 0.001 and (light.area - 28.103).abs() <= 0.6
   expect (light.area - area([light.polygon])).abs() <= 1e-6
@@ -63,7 +64,7 @@ test "a lighter polygon keeps its form, and has its own area" {
 }
 
 test "the same things are refused or give no pieces" {
-  (warp, outside) = (west_and_east().warp, polygon("9,4 11,5 9,6"))
+  (warp, outside) = (resized_pair().warp, polygon("9,4 11,5 9,6"))
   expect warp.carry_polygon(outside, 0.001) fails :outside_frame(it) and it == at(11.0, 5.0)
   expect warp.carry_polygon_back(outside, 0.001) fails :outside_frame(it) and it == at(11.0, 5.0)
   expect warp.carry_line([at(1.0, 1.0), at(F64.nan(), 1.0)], 0.001) fails :not_finite(_)
@@ -74,12 +75,12 @@ test "the same things are refused or give no pieces" {
 }
 
 test "a map that took no steps has nothing to leave out" {
-  (warp, line) = (west_and_east(100.0).warp, ring("1,1 5,5 9,9"))
+  (warp, line) = (resized_pair(100.0).warp, ring("1,1 5,5 9,9"))
   expect only(warp.carry_line(line, 1.0)) == line and only(warp.carry_line_back(line, 1.0)) == line
 }
 
 test "a lighter coast road still touches neither region" {
-  map = west_and_east()
+  map = resized_pair()
   full = carry(map, "2,6.001 8,6.001", 0.0)
   for leeway in [0.0005, 0.001, 1.0] {
     piece = carry(map, "2,6.001 8,6.001", leeway)
@@ -94,7 +95,7 @@ test "a lighter coast road still touches neither region" {
 }
 
 test "lighter districts still share their edge" {
-  map = west_and_east()
+  map = resized_pair()
   left = map.warp.carry_polygon(polygon("3,4 3,6 4,6 4,4"), 0.001).polygon.outline
   right = map.warp.carry_polygon(polygon("5,4 5,6 4,6 4,4 5,4"), 0.001).polygon.outline
   (top, bottom) = (there(map, at(4.0, 6.0)), there(map, at(4.0, 4.0)))
@@ -104,7 +105,7 @@ test "lighter districts still share their edge" {
 }
 
 test "a polygon says if a leeway turned one of its rings round" {
-  (warp, sliver) = (west_and_east().warp, each("1,2 3,2 2,2.002", "1,2 9,2 5,1.999"))
+  (warp, sliver) = (resized_pair().warp, each("1,2 3,2 2,2.002", "1,2 9,2 5,1.999"))
   for text in [sliver, "0,0 9,0 9,9 0,9 / 7,7 8,7 8,8 / {sliver}"] {
     expect warp.carry_polygon(polygon(text), 0.0005).has_turned_ring
     expect not warp.carry_polygon(polygon(text)).has_turned_ring
@@ -114,7 +115,7 @@ test "a polygon says if a leeway turned one of its rings round" {
 test "a plump polygon keeps its direction, whichever way its rings run" {
   outline = each("1,1 9,1 9,9 1,9", "1,9 9,9 9,1 1,1")
   hole = each("2,2 8,2 8,8 2,8", "2,8 8,8 8,2 2,2")
-  (warp, given) = (west_and_east().warp, polygon("{outline} / {hole}"))
+  (warp, given) = (resized_pair().warp, polygon("{outline} / {hole}"))
   expect not warp.carry_polygon(given, 0.001).has_turned_ring
   expect not warp.carry_polygon_back(given, 0.001).has_turned_ring
 }

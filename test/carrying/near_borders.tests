@@ -1,12 +1,14 @@
 // Carries points that are near a border, where regions shrink or grow a great deal.
 
-import cartogram { Frame, Options, Point, Polygon, Region }
+import cartogram { Options, Point, Polygon, Region }
 import math { tau }
 import random { Rng }
-import /test/helpers/sketch { page, region, ring }
-import ./examples { at, only, there }
 import ../helpers/plain { edges, exact, holds }
+import ../helpers/sketch { at, page, ring, square_frame }
 import ../maps/shards { shards }
+import ../maps/squares { outbreak }
+import ../maps/west_and_east { resized_pair }
+import ./examples { only, there }
 
 test "a town stays in a region that shrinks a lot" {
   set_time_limit(120s)
@@ -17,25 +19,15 @@ test "a town stays in a region that shrinks a lot" {
     (1e3, at(6.92, 5.99999998)),
   )
 
-  regions = [region("West", "3,4 5,4 5,6 3,6", west), region("East", "5,4 7,4 7,6 5,6")]
-  map = cartogram.resize(regions, page)
+  map = resized_pair(west, 1.0)
   expect map.regions.map(it => holds(it.polygons, there(map, town))) == [false, true]
   expect only(map.warp.carry_line([at(1.0, 1.0), town, at(9.0, 9.0)])).has(there(map, town))
-}
-
-// Returns unit squares, of which the one in this column and row has all the value.
-pub fn outbreak(across: Int, column: Int, row: Int) -> List<Region> {
-  List.filled_by(across * across, i => {
-    (x, y) = (i % across, i / across)
-    value = if (x, y) == (column, row) { 1.0 } else { 0.0 }
-    region("{x},{y}", "{x},{y} {x + 1},{y} {x + 1},{y + 1} {x},{y + 1}", value)
-  })
 }
 
 test "a town stays in a region that's worth nothing" {
   set_time_limit(120s)
   regions = outbreak(20, 10, 10)
-  map = cartogram.resize(regions, Frame { min: at(0.0, 0.0), max: at(20.0, 20.0) })
+  map = cartogram.resize(regions, square_frame(0.0, 20.0))
   for town in ring("10.5,9.99999 10.5,11.00001 9.7,10.00001 11.3,10.99999") {
     for i, it in regions {
       expect holds(map.regions[i].polygons, there(map, town)) == holds(it.polygons, exact(town))

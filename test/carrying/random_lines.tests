@@ -2,15 +2,14 @@
 
 import cartogram { Cartogram, Frame, Options, Point, Polygon, Region, Share }
 import random { Rng }
-import /test/helpers/sketch { page, region, ring }
-import ../maps/atlases { atlas, atlas_frame }
 import ../helpers/plain {
   Edge, area, distance, edges, exact, expect_lighter, holds, line_edges, signed_area,
 }
-import ../maps/quilts { quilt, quilt_size }
-
-// A quilt fills its frame, and an atlas has a sea round it.
-type Source = quilt | atlas
+import ../helpers/sketch { page, ring }
+import ../maps/atlases { atlas, atlas_frame }
+import ../maps/sources { ValuedSource }
+import ../maps/speck { speck_in_land }
+import ../maps/west_and_east { pair }
 
 // A warp in one of its directions, and each region's polygons at its start and its end.
 data Journey {
@@ -21,14 +20,8 @@ data Journey {
   after: List<List<Polygon>>,
 }
 
-fn Journey.new(source: Source, seed: Int, is_back: Bool) -> Journey {
-  size = F64(quilt_size)
-  (regions, frame) = match source {
-    :quilt =>
-      (quilt(seed), Frame { min: Point { x: 0.0, y: 0.0 }, max: Point { x: size, y: size } })
-    :atlas => (atlas(seed).regions, atlas_frame)
-  }
-
+fn Journey.new(source: ValuedSource, seed: Int, is_back: Bool) -> Journey {
+  (regions, frame) = source.draw(seed)
   max_steps = if source == :atlas { 4 } else { 200 }
   Journey.of(regions, frame, Options { max_steps, on_missing: :keep_area, detail: 8 }, is_back)
 }
@@ -100,7 +93,7 @@ fn Journey.landmark(self, edit rng: Rng) -> Point {
   Point { x: @frame.max.x * F64(rng.below(5)) / 4.0, y: @frame.max.y * F64(rng.below(5)) / 4.0 }
 }
 
-test "a point comes back to where it began" (source: Source, seed: Int, is_back: Bool) {
+test "a point comes back to where it began" (source: ValuedSource, seed: Int, is_back: Bool) {
   journey = Journey(source, seed, is_back)
   var rng = random.new(seed)
   for _ in 0..50 {
@@ -113,7 +106,7 @@ test "a point comes back to where it began" (source: Source, seed: Int, is_back:
 }
 
 test "an edge is carried where its points are, with no detours" (
-  source: Source,
+  source: ValuedSource,
   seed: Int,
   is_back: Bool,
 ) {
@@ -128,10 +121,8 @@ test "an edge is carried where its points are, with no detours" (
 
 test "where the ground is squeezed a millionfold or more, each thousandfold costs at most a hair" {
   set_time_limit(120s)
-  speck = "4,4 4.003,4 4.003,4.003 4,4.003"
-  strip: List<Region> = [region("a", "3,4 5,4 5,6 3,6", 1e6), region("b", "5,4 7,4 7,6 5,6")]
-  enclave: List<Region> = [region("land", "2,2 8,2 8,8 2,8 / {speck}"), region("speck", speck)]
-  journey = Journey.of(each(strip, enclave), page, Options { detail: 8 }, each(false, true))
+  regions = each(pair(1e6, 1.0), speck_in_land())
+  journey = Journey.of(regions, page, Options { detail: 8 }, each(false, true))
   for edge in line_edges(ring("1,4.001 9,4.002 5,4 7,4 6,9 4.001,4.001 5,6")) {
     expect_true_course(journey, edge)
   }
@@ -167,7 +158,7 @@ fn expect_true_course(journey: Journey, edge: Edge) {
 }
 
 test "a road passes through the same regions in the same order" (
-  source: Source,
+  source: ValuedSource,
   seed: Int,
   is_back: Bool,
 ) {
@@ -211,7 +202,7 @@ fn itinerary(line: [Point], regions: [List<Polygon>], margin: F64 = 0.0) -> List
 }
 
 test "a district that follows a region's borders comes out on them" (
-  source: Source,
+  source: ValuedSource,
   seed: Int,
   is_back: Bool,
 ) {
@@ -261,7 +252,7 @@ test "an edge has the same points in any line, even where the frame cuts it" (
 const leeways: List<F64> = [0.00001, 0.0005, 0.02, 1.0]
 
 test "a lighter line keeps its own points and its regions, and stays near the full one" (
-  source: Source,
+  source: ValuedSource,
   seed: Int,
   is_back: Bool,
 ) {

@@ -1,8 +1,14 @@
-// Short ways to write a map in a test.
+// Short ways to write a map in a test, and to rearrange one.
 
-import ../../src/shapes { Frame, Point, Polygon, Region }
+import /src/shapes { Frame, Point, Polygon, Region }
 
-pub const page = Frame { min: Point { x: 0.0, y: 0.0 }, max: Point { x: 10.0, y: 10.0 } }
+pub const page = square_frame(0.0, 10.0)
+
+pub fn at(x: F64, y: F64) -> Point { Point { x, y } }
+
+pub fn square_frame(low: F64, high: F64) -> Frame {
+  Frame { min: at(low, low), max: at(high, high) }
+}
 
 // Reads points that are written as in "1,1 4,1 4,2.5".
 pub fn ring(text: Str) -> List<Point> {
@@ -12,12 +18,27 @@ pub fn ring(text: Str) -> List<Point> {
   })
 }
 
-// Reads a region whose polygons are separated by "+", and in which "/" comes before each hole.
-pub fn region(name: Str, text: Str, value: F64? = 1.0) -> Region {
-  polygons = text.split('+').map(polygon => {
-    rings = polygon.split('/').map(part => ring(part))
-    Polygon { outline: rings[0], holes: copy rings[1..] }
-  })
+// Reads a polygon, in which "/" comes before each hole.
+pub fn polygon(text: Str) -> Polygon {
+  parts = text.split('/').map(part => ring(part))
+  Polygon { outline: parts[0], holes: copy parts[1..] }
+}
 
-  Region { name, polygons, value }
+// Reads a region whose polygons are separated by "+".
+pub fn region(name: Str, text: Str, value: F64? = 1.0) -> Region {
+  Region { name, polygons: text.split('+').map(part => polygon(part)), value }
+}
+
+pub fn moved(regions: [Region], move: fn(Point) -> Point) -> List<Region> {
+  regions.map(it => Region {
+    ..it,
+    polygons: it.polygons.map(part => Polygon {
+      outline: part.outline.map(point => move(point)),
+      holes: part.holes.map(hole => hole.map(point => move(point))),
+    }),
+  })
+}
+
+pub fn rings(polygons: [Polygon]) -> List<List<Point>> {
+  polygons.flat_map(it => it.holes + [it.outline])
 }

@@ -3,9 +3,11 @@
 
 import cartogram { Point, Polygon, Region }
 import random { Rng }
+import ../helpers/sketch { square_frame }
 
 // A quilt fills the square from 0 to this.
 pub const quilt_size = 16
+pub const quilt_frame = square_frame(0.0, F64(quilt_size))
 
 data Patch { left: Int, bottom: Int, right: Int, top: Int }
 

@@ -1,22 +1,18 @@
 // Maps whose shape makes a careless method take far longer than their size would suggest. Each of
 // these tests would then run past its limit.
 
-import cartogram { Frame, Point, Polygon, Region }
-
-const page = Frame { min: Point { x: 0.0, y: 0.0 }, max: Point { x: 10.0, y: 10.0 } }
+import cartogram { Point, Polygon, Region }
+import ../helpers/sketch { page }
 
 // Returns points along a curve, as its parameter goes from 0 to 1.
 fn curve(pieces: Int, at: fn(F64) -> Point) -> List<Point> {
   List.filled_by(pieces + 1, i => at(F64(i) / F64(pieces)))
 }
 
-fn region(take outline: List<Point>, value: F64) -> Region {
-  Region { name: "region", polygons: [Polygon { outline }], value }
-}
-
 // Returns the region between a shore, which runs from y = 1 to y = 9, and an upright line.
 fn bank(shore: List<Point>, x: F64, value: F64) -> Region {
-  region(shore + [Point { x, y: 9.0 }, Point { x, y: 1.0 }], value)
+  outline = shore + [Point { x, y: 9.0 }, Point { x, y: 1.0 }]
+  Region { name: "bank", polygons: [Polygon { outline }], value }
 }
 
 test "finely drawn shores that face each other across a canal" {

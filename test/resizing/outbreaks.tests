@@ -1,11 +1,10 @@
 // Gives all or nearly all of a map's value to one region, which squeezes the rest into thin layers.
 
-import cartogram { Frame, Region }
+import cartogram { Region }
 import random
-import /test/helpers/sketch { page }
-import ../carrying/examples { at }
+import ../helpers/sketch { page, square_frame }
 import ../maps/shards { shards }
-import ../carrying/near_borders { outbreak }
+import ../maps/squares { outbreak }
 
 test "a lone value takes no more steps than ordinary values do" {
   set_time_limit(120s)
@@ -13,8 +12,7 @@ test "a lone value takes no more steps than ordinary values do" {
   var rng = random.new(seed)
   (across, margin) = (rng.between(16, 20), F64(rng.below(3)))
   (given, frame) = if seed % 2 == 0 {
-    size = F64(across) + margin
-    (outbreak(across, 0, 0), Frame { min: at(-margin, -margin), max: at(size, size) })
+    (outbreak(across, 0, 0), square_frame(-margin, F64(across) + margin))
   } else {
     (shards(seed, across * across, 10.0), page)
   }

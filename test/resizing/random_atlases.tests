@@ -1,8 +1,9 @@
 // Checks the rules on maps with dozens of curved and jagged regions, under the default options.
 
 import cartogram { Cartogram, Options, Point, Polygon }
-import ../maps/atlases { Atlas, atlas, atlas_frame }
 import ../helpers/plain { area, edges, has_cut, holds, signed_area }
+import ../helpers/sketch { rings }
+import ../maps/atlases { Atlas, atlas, atlas_frame }
 
 // A point's exact bits, which can be a key.
 type Place = (u64, u64)
@@ -126,10 +127,6 @@ fn expect_true_report(given: Atlas, map: Cartogram) {
 
 fn carry(map: Cartogram, point: Point) -> Point {
   map.warp.carry(point) else panic("the atlas is in the frame")
-}
-
-fn rings(polygons: [Polygon]) -> List<List<Point>> {
-  polygons.flat_map(polygon => polygon.holes + [polygon.outline])
 }
 
 fn place(point: Point) -> Place { (point.x.bits(), point.y.bits()) }

@@ -1,9 +1,10 @@
 // Checks the rules of resizing on small, awkward random maps, as a user would see them.
 
-import cartogram { Cartogram, Frame, Options, Point, Polygon, Region }
+import cartogram { Cartogram, Frame, Options, Point, Region }
 import random { Rng }
 import ../helpers/plain { area, contact, edges, holds }
-import ../maps/quilts { quilt, quilt_size }
+import ../helpers/sketch { moved, rings, square_frame }
+import ../maps/quilts { quilt, quilt_frame, quilt_size }
 
 // A quilt either fills its frame, or is tilted so that rounding takes corners off their edges.
 type Setting = tight | tilted
@@ -19,19 +20,11 @@ fn Setting.place(self, point: Point) -> Point {
 }
 
 fn Setting.frame(self) -> Frame {
-  size = if self == :tight { F64(quilt_size) } else { 23.3 }
-  Frame { min: Point { x: 0.0, y: 0.0 }, max: Point { x: size, y: size } }
+  if self == :tight { quilt_frame } else { square_frame(0.0, 23.3) }
 }
 
 fn Setting.resize(self, regions: [Region], max_steps: Size) -> Cartogram {
-  placed = regions.map(region => Region {
-    ..region,
-    polygons: region.polygons.map(polygon => Polygon {
-      outline: polygon.outline.map(point => @place(point)),
-      holes: polygon.holes.map(hole => hole.map(point => @place(point))),
-    }),
-  })
-
+  placed = moved(regions, point => @place(point))
   cartogram.resize(placed, @frame(), Options { max_steps, on_missing: :keep_area, detail: 8 })
 }
 
@@ -79,8 +72,8 @@ test "a shared border has the same points on both sides" (seed: Int, setting: Se
           y: edge.a.y + share * (edge.b.y - edge.a.y),
         }
 
-        moved = setting.carry(map, spot)
-        near = after[i].filter(it => it.distance(moved) < 1e-7)
+        landed = setting.carry(map, spot)
+        near = after[i].filter(it => it.distance(landed) < 1e-7)
         for j, other in before {
           if other.any(it => it.has(spot)) { expect near.any(it => after[j].has(it)) }
         }
@@ -132,9 +125,9 @@ test "a carried point stays in its region, or in none" (seed: Int, setting: Sett
     for y in 0..quilt_size {
       // These odd offsets keep the point off every border.
       point = Point { x: F64(x) + 131.0 / 256.0, y: F64(y) + 227.0 / 512.0 }
-      moved = setting.carry(map, point)
+      landed = setting.carry(map, point)
       for i, region in regions {
-        expect holds(map.regions[i].polygons, moved) == holds(region.polygons, point)
+        expect holds(map.regions[i].polygons, landed) == holds(region.polygons, point)
       }
     }
   }
@@ -157,8 +150,8 @@ test "rounding noise changes no ring by more than the noise" (seed: Int) {
     }
   }
 
-  (expected, actual) =
-    (rings(Setting.tilted.resize(clean, 0)), rings(Setting.tilted.resize(noisy, 0)))
+  expected = Setting.tilted.resize(clean, 0).regions.flat_map(it => rings(it.polygons))
+  actual = Setting.tilted.resize(noisy, 0).regions.flat_map(it => rings(it.polygons))
   expect actual.map(ring => ring.size) == expected.map(ring => ring.size)
   for i, ring in actual {
     expect (ring.first() == ring.last()) == (expected[i].first() == expected[i].last())
@@ -173,10 +166,6 @@ fn shake(edit ring: [Point], edit rng: Rng) {
   for edit point in ring {
     point = Point { x: point.x + 1e-9 * rng.float(), y: point.y + 1e-9 * rng.float() }
   }
-}
-
-fn rings(map: Cartogram) -> List<List<Point>> {
-  map.regions.flat_map(region => region.polygons.flat_map(it => it.holes + [it.outline]))
 }
 
 fn plain_area(region: Region, setting: Setting) -> F64 {

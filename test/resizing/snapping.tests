@@ -3,11 +3,11 @@
 import cartogram { Frame, Options, Point, Polygon, Region }
 import math { tau }
 import random { Rng }
-import /test/helpers/sketch { page, region, ring }
-import ../maps/atlases { atlas, atlas_frame }
 import ../helpers/plain { Edge, area, contact, distance, edges, exact, has_cut, holds }
-import ../maps/quilts { quilt, quilt_size }
+import ../helpers/sketch { moved, page, region, ring }
 import ../maps/shards { coast, shards }
+import ../maps/sources { Source }
+import ../maps/west_and_east { east_square, west_square }
 
 test "corners that crowd within `snap` of each other's edges don't make an overlap" {
   regions = [
@@ -22,16 +22,6 @@ test "corners that crowd within `snap` of each other's edges don't make an overl
     expect (map.regions[i].original_area - area).abs() <= 0.05
     expect contact(map.regions[i].polygons, map.regions[(i + 1) % 3].polygons) == :along_border
   }
-}
-
-fn moved(regions: [Region], move: fn(Point) -> Point) -> List<Region> {
-  regions.map(it => Region {
-    ..it,
-    polygons: it.polygons.map(polygon => Polygon {
-      outline: polygon.outline.map(point => move(point)),
-      holes: polygon.holes.map(hole => hole.map(point => move(point))),
-    }),
-  })
 }
 
 fn to_thousandths(point: Point) -> Point {
@@ -51,20 +41,8 @@ test "a detailed map is accepted at a raised `snap`, and so is a rounded copy" {
 
 test "a real overlap is refused at a raised `snap`" {
   west = region("West", each("3,4 5.1,4 5.1,6 3,6", "3,4 5,4 5.1,6 3,6"))
-  regions = [west, region("East", "5,4 7,4 7,6 5,6")]
+  regions = [west, region("East", east_square)]
   expect cartogram.resize(regions, page, Options { snap: 0.001 }) fails :overlap("West", "East", _)
-}
-
-// A quilt fills its frame, and its corners are on a lattice, so that many distances tie.
-type Source = shards | atlas | quilt
-
-fn Source.draw(self, seed: Int) -> (List<Region>, Frame) {
-  size = F64(quilt_size)
-  match self {
-    :shards => (shards(seed, 12, 0.04), page)
-    :atlas => (atlas(seed).regions, atlas_frame)
-    :quilt => (quilt(seed), Frame { min: page.min, max: Point { x: size, y: size } })
-  }
 }
 
 // Most are near the spacing of a map's points, where corners crowd.
@@ -181,7 +159,7 @@ test "an overlap is a sliver just if it's thinner than `snap`, and lies along th
     "3,2 7,2 7,{y} {x},{y} {x},6 3,6",
   )
 
-  regions = [region("a", other), region("b", "5,4 7,4 7,6 5,6")]
+  regions = [region("a", other), region("b", east_square)]
   if is_sliver {
     map = cartogram.resize(regions, page, hundredth)
     expect contact(map.regions[0].polygons, map.regions[1].polygons) != :apart
@@ -194,7 +172,7 @@ test "a region's own rings may make a sliver, but no more" {
   (depth, is_sliver) = each((0.0095, true), (0.0115, false))
   x = 5.0 + depth
   shape = each(
-    "3,4 {x},4.005 {x},5.995 3,6 + 5,4 7,4 7,6 5,6",
+    "3,4 {x},4.005 {x},5.995 3,6 + {east_square}",
     "3,4 5,4 5,4.505 5,6 3,6 / 4,4.5 {x},4.5 {x},5.5 4,5.5",
     "3,4 {x},4.005 {x},5.995 4,6 4,7 6,7 6,6 5,6 5,4 7,4 7,8 3,8",
   )
@@ -207,12 +185,12 @@ test "a region's own rings may make a sliver, but no more" {
 }
 
 test "a needle that goes deep into a neighbor is refused, however thin it is" {
-  regions = [region("a", "3,4 4,4 4,5 6,5 4,5.001 4,6 3,6"), region("b", "5,4 7,4 7,6 5,6")]
+  regions = [region("a", "3,4 4,4 4,5 6,5 4,5.001 4,6 3,6"), region("b", east_square)]
   expect cartogram.resize(regions, page, hundredth) fails :overlap("a", "b", _)
 }
 
 test "a gap is closed even where its corners are only just apart" {
-  regions = [region("a", "3,4 5,4 5,6 3,6"), region("b", "5.0095,4.005 7,4 7,6 5.0095,5.995")]
+  regions = [region("a", west_square), region("b", "5.0095,4.005 7,4 7,6 5.0095,5.995")]
   map = cartogram.resize(regions, page, hundredth)
   expect contact(map.regions[0].polygons, map.regions[1].polygons) == :along_border
 }
