@@ -1,3 +1,4 @@
+import ./test/helpers/carry { carry }
 import ./test/helpers/sketch { page, region, ring }
 import ./test/maps/speck { speck_in_land }
 import ./test/maps/west_and_east { east_square, pair }
@@ -133,7 +134,7 @@ test "strips that fill the frame are stretched evenly" {
   strips = [region("a", "0,0 5,0 5,10 0,10", 4.0), region("b", "5,0 10,0 10,10 5,10", 1.0)]
   map = resize(strips, page, Options { ..coarse, tolerance: 1e-6 })
   for (from, to) in [(2.5, 4.0), (5.0, 8.0), (7.5, 9.0)] {
-    moved = map.warp.carry(Point { x: from, y: 3.0 }) else panic("it's in the frame")
+    moved = carry(map, Point { x: from, y: 3.0 })
     expect moved.x.is_near(to, 1e-4) and moved.y.is_near(3.0, 1e-4)
   }
 }

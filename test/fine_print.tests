@@ -1,7 +1,7 @@
 // Pins what happens to odd but allowed shapes, and the words in which problems are shown.
 
 import cartogram { Options, Region }
-import ./carrying/examples { there }
+import ./helpers/carry { carry }
 import ./helpers/plain { distance, holds, signed_area }
 import ./helpers/sketch { at, page, polygon, region }
 import ./maps/west_and_east { east_square, pair, resized_pair, west_square }
@@ -27,7 +27,7 @@ test "an island that's smaller than `snap` comes back as a point" {
 
   [_, island] = map.regions[0].polygons else panic("West has two polygons")
   expect not island.outline.is_empty()
-  expect island.outline.all(point => point == there(map, at(1.0, 1.0)))
+  expect island.outline.all(point => point == carry(map, at(1.0, 1.0)))
 }
 
 test "a region that's smaller than `snap` is refused" {
@@ -62,8 +62,8 @@ test "on the way back, a point lands in the snapped region" {
   expect map.regions.map(it => it.original_area) == [4.0, 4.0]
 
   town = at(5.002, 5.0)
-  expect holds(map.regions[1].polygons, there(map, town))
-  home = map.warp.carry_back(there(map, town)) else panic("it's in the frame")
+  expect holds(map.regions[1].polygons, carry(map, town))
+  home = carry(map, carry(map, town), :back)
   expect distance(home, town) <= 0.00001
 
   snapped = cartogram.resize(regions, page, Options { ..raised_snap, max_steps: 0 })

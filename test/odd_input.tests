@@ -2,6 +2,7 @@
 
 import cartogram { Options, Point, Polygon, Region }
 import random
+import ./helpers/carry { carry }
 import ./helpers/plain { Edge, area, distance, edges, holds, line_edges }
 import ./helpers/sketch { square_frame }
 
@@ -133,7 +134,7 @@ test "the units and the origin don't matter to a line" {
   [piece] = map.warp.carry_line([road.at(-1.0), road.at(2.0)]) else panic("it crosses once")
   for i in 1..100 {
     place = road.at(F64(i) / 100.0)
-    spot = map.warp.carry(place) else panic("it's in the frame")
+    spot = carry(map, place)
     expect line_edges(piece).any(edge => edge.distance(spot) <= hair)
     expect map.warp.carry_back(spot) is some(origin) and distance(origin, place) <= hair
   }

@@ -1,26 +1,19 @@
 // Carries points, lines and polygons through the warp of one small map, and back.
 
-import cartogram { Cartogram, Point, Polygon }
+import cartogram { Polygon }
+import ../helpers/carry { carry, only, run }
 import ../helpers/plain { Edge, area, distance, edges, holds, line_edges, signed_area }
 import ../helpers/sketch { at, polygon, ring }
 import ../maps/west_and_east { east_square, resized_pair, west_square }
 
 const hair = 0.00001
 
-pub fn there(map: Cartogram, point: Point) -> Point {
-  map.warp.carry(point) else panic("it's in the frame")
-}
-
-fn back(map: Cartogram, point: Point) -> Point {
-  map.warp.carry_back(point) else panic("it's in the frame")
-}
-
 test "a point that's carried there and back, or back and there, ends where it began" {
   map = resized_pair()
-  expect distance(there(map, at(6.0, 5.0)), at(6.0, 5.0)) > 0.1
+  expect distance(carry(map, at(6.0, 5.0)), at(6.0, 5.0)) > 0.1
   for point in ring("6,5 5,4 0,0 10,10 0,3 4,10 0.1,9.9") {
-    expect distance(back(map, there(map, point)), point) <= hair
-    expect distance(there(map, back(map, point)), point) <= hair
+    expect distance(carry(map, carry(map, point), :back), point) <= hair
+    expect distance(carry(map, carry(map, point, :back)), point) <= hair
   }
 }
 
@@ -29,21 +22,16 @@ test "a point outside the frame can't be carried back" {
   for x in [11.0, -1e-300, F64.nan()] { expect map.warp.carry_back(at(x, 5.0)) is none }
 }
 
-pub fn only(pieces: [List<Point>]) -> List<Point> {
-  expect pieces.size == 1
-  pieces[0]
-}
-
 test "a road across both regions follows the warp, and is the same either way" {
   map = resized_pair()
   road = Edge { a: at(1.0, 5.0), b: at(9.0, 5.0) }
   piece = only(map.warp.carry_line([road.a, road.b]))
-  expect piece.first() == there(map, road.a) and piece.last() == there(map, road.b)
+  expect piece.first() == carry(map, road.a) and piece.last() == carry(map, road.b)
   expect only(map.warp.carry_line([road.b, road.a])) == piece.reversed()
 
   stretches = line_edges(piece)
   for i in 0..=1000 {
-    spot = there(map, road.at(F64(i) / 1000.0))
+    spot = carry(map, road.at(F64(i) / 1000.0))
     expect stretches.any(edge => edge.distance(spot) <= hair)
   }
 
@@ -74,11 +62,11 @@ test "a river that runs off the map comes back in pieces" {
   map = resized_pair()
   pieces = map.warp.carry_line(ring("-5,2 5,2 5,-3 8,-3 8,2"))
   expect pieces.size == 2
-  expect pieces[0].first() == there(map, at(0.0, 2.0))
-  expect pieces[0].has(there(map, at(5.0, 2.0)))
-  expect pieces[0].last() == there(map, at(5.0, 0.0))
-  expect pieces[1].first() == there(map, at(8.0, 0.0))
-  expect pieces[1].last() == there(map, at(8.0, 2.0))
+  expect pieces[0].first() == carry(map, at(0.0, 2.0))
+  expect pieces[0].has(carry(map, at(5.0, 2.0)))
+  expect pieces[0].last() == carry(map, at(5.0, 0.0))
+  expect pieces[1].first() == carry(map, at(8.0, 0.0))
+  expect pieces[1].last() == carry(map, at(8.0, 2.0))
 }
 
 test "the frame's sides count as inside" {
@@ -131,22 +119,16 @@ test "a line along a border gets about as many points as the border, even after 
   expect only(map.warp.carry_line_back(border)).size < 2 * border.size
 }
 
-// Returns the points of a ring from one of them to a later one.
-pub fn run(points: [Point], from: Point, to: Point) -> List<Point> {
-  (start, end) = (points.find(from), points.find(to))
-  copy points[(start else panic("it's a corner"))..=(end else panic("it's a corner"))]
-}
-
 test "districts keep their form, share their edge and add up to their region" {
   map = resized_pair()
   left = map.warp.carry_polygon(polygon("3,4 3,6 4,6 4,4"))
   right = map.warp.carry_polygon(polygon("5,4 5,6 4,6 4,4 5,4"))
   (open, closed) = (left.polygon.outline, right.polygon.outline)
-  expect open[0] == there(map, at(3.0, 4.0)) and open.last() != open[0] and signed_area(open) < 0.0
-  expect closed[0] == there(map, at(5.0, 4.0)) and closed.last() == closed[0]
+  expect open[0] == carry(map, at(3.0, 4.0)) and open.last() != open[0] and signed_area(open) < 0.0
+  expect closed[0] == carry(map, at(5.0, 4.0)) and closed.last() == closed[0]
   expect signed_area(closed) > 0.0
 
-  (top, bottom) = (there(map, at(4.0, 6.0)), there(map, at(4.0, 4.0)))
+  (top, bottom) = (carry(map, at(4.0, 6.0)), carry(map, at(4.0, 4.0)))
   expect run(open, top, bottom).size > 2 and run(open, top, bottom) == run(closed, top, bottom)
   expect (left.area + right.area).is_near(map.regions[0].area, 1e-9)
 }

@@ -1,22 +1,22 @@
 // Carries lines and polygons with a leeway, through the warp of one small map, and back.
 
 import cartogram { Cartogram, Point }
+import ../helpers/carry { carry, only, run }
 import ../helpers/plain { area, edges, expect_lighter, holds, line_edges, signed_area }
 import ../helpers/sketch { at, polygon, ring }
 import ../maps/west_and_east { resized_pair }
-import ./examples { only, run, there }
 
-fn carry(map: Cartogram, text: Str, leeway: F64) -> List<Point> {
+fn line_through(map: Cartogram, text: Str, leeway: F64) -> List<Point> {
   only(map.warp.carry_line(ring(text), leeway))
 }
 
 test "a leeway of 0 leaves nothing out, and a larger one leaves out more" {
   map = resized_pair()
   full = only(map.warp.carry_line(ring("1,2 9,2")))
-  expect full.size == 206 and carry(map, "1,2 9,2", 0.0) == full
+  expect full.size == 206 and line_through(map, "1,2 9,2", 0.0) == full
 
   for (leeway, reach, most) in [(0.001, 0.01, 20), (0.00001, 0.0001, 120)] {
-    piece = carry(map, "1,2 9,2", leeway)
+    piece = line_through(map, "1,2 9,2", leeway)
     expect piece.size <= most
     expect_lighter(piece, full, reach)
   }
@@ -36,8 +36,8 @@ test "a road across both regions is lighter there and back" {
 
 test "a line's own points stay at any leeway" {
   map = resized_pair()
-  piece = carry(map, "1,1 3,1 5,1 9,1", 1.0)
-  own = ring("1,1 3,1 5,1 9,1").map(point => there(map, point))
+  piece = line_through(map, "1,1 3,1 5,1 9,1", 1.0)
+  own = ring("1,1 3,1 5,1 9,1").map(point => carry(map, point))
   expect piece.size <= 10 and piece.filter(point => own.has(point)) == own
 }
 
@@ -46,7 +46,7 @@ test "the ends where the frame cuts a line stay" {
   (pieces, full) = (map.warp.carry_line(river, 0.001), map.warp.carry_line(river))
   expect pieces.size == 2 and pieces.sum(piece => piece.size) <= 30
   for i, piece in pieces { expect_lighter(piece, full[i], 0.01) }
-  expect pieces[0].has(there(map, at(5.0, 2.0)))
+  expect pieces[0].has(carry(map, at(5.0, 2.0)))
 }
 
 test "a lighter polygon keeps its form, and has its own area" {
@@ -57,8 +57,8 @@ test "a lighter polygon keeps its form, and has its own area" {
 
   [outline, hole] = light.polygon.rings() else panic("it has one hole")
   expect outline.size + hole.size <= 100
-  expect outline[0] == there(map, at(1.0, 1.0)) and outline.last() == outline[0]
-  expect hole[0] == there(map, at(2.0, 2.0)) and hole.last() != hole[0]
+  expect outline[0] == carry(map, at(1.0, 1.0)) and outline.last() == outline[0]
+  expect hole[0] == carry(map, at(2.0, 2.0)) and hole.last() != hole[0]
   expect signed_area(outline) > 0.0 and signed_area(hole) < 0.0
   expect_lighter(hole + [hole[0]], full.polygon.holes[0] + [hole[0]], 0.01)
 }
@@ -81,9 +81,9 @@ test "a map that took no steps has nothing to leave out" {
 
 test "a lighter coast road still touches neither region" {
   map = resized_pair()
-  full = carry(map, "2,6.001 8,6.001", 0.0)
+  full = line_through(map, "2,6.001 8,6.001", 0.0)
   for leeway in [0.0005, 0.001, 1.0] {
-    piece = carry(map, "2,6.001 8,6.001", leeway)
+    piece = line_through(map, "2,6.001 8,6.001", leeway)
     expect piece.size < full.size / 2
     for it in map.regions {
       expect not piece.any(point => holds(it.polygons, point))
@@ -98,10 +98,11 @@ test "lighter districts still share their edge" {
   map = resized_pair()
   left = map.warp.carry_polygon(polygon("3,4 3,6 4,6 4,4"), 0.001).polygon.outline
   right = map.warp.carry_polygon(polygon("5,4 5,6 4,6 4,4 5,4"), 0.001).polygon.outline
-  (top, bottom) = (there(map, at(4.0, 6.0)), there(map, at(4.0, 4.0)))
+  (top, bottom) = (carry(map, at(4.0, 6.0)), carry(map, at(4.0, 4.0)))
   shared = run(left, top, bottom)
-  expect shared == run(right, top, bottom) and shared == carry(map, "4,4 4,6", 0.001).reversed()
-  expect 2 < shared.size < carry(map, "4,4 4,6", 0.0).size / 2
+  expect shared == run(right, top, bottom)
+    and shared == line_through(map, "4,4 4,6", 0.001).reversed()
+  expect 2 < shared.size < line_through(map, "4,4 4,6", 0.0).size / 2
 }
 
 test "a polygon says if a leeway turned one of its rings round" {

@@ -3,12 +3,12 @@
 import cartogram { Options, Point, Polygon, Region }
 import math { tau }
 import random { Rng }
+import ../helpers/carry { Way, carry, carry_line, only }
 import ../helpers/plain { edges, exact, holds }
 import ../helpers/sketch { at, page, ring, square_frame }
 import ../maps/shards { shards }
 import ../maps/squares { outbreak }
 import ../maps/west_and_east { resized_pair }
-import ./examples { only, there }
 
 test "a town stays in a region that shrinks a lot" {
   set_time_limit(120s)
@@ -20,8 +20,8 @@ test "a town stays in a region that shrinks a lot" {
   )
 
   map = resized_pair(west, 1.0)
-  expect map.regions.map(it => holds(it.polygons, there(map, town))) == [false, true]
-  expect only(map.warp.carry_line([at(1.0, 1.0), town, at(9.0, 9.0)])).has(there(map, town))
+  expect map.regions.map(it => holds(it.polygons, carry(map, town))) == [false, true]
+  expect only(map.warp.carry_line([at(1.0, 1.0), town, at(9.0, 9.0)])).has(carry(map, town))
 }
 
 test "a town stays in a region that's worth nothing" {
@@ -30,7 +30,7 @@ test "a town stays in a region that's worth nothing" {
   map = cartogram.resize(regions, square_frame(0.0, 20.0))
   for town in ring("10.5,9.99999 10.5,11.00001 9.7,10.00001 11.3,10.99999") {
     for i, it in regions {
-      expect holds(map.regions[i].polygons, there(map, town)) == holds(it.polygons, exact(town))
+      expect holds(map.regions[i].polygons, carry(map, town)) == holds(it.polygons, exact(town))
     }
   }
 }
@@ -81,15 +81,11 @@ test "a point that's farther than `snap` from a border stays in its region, ther
   regions = lopsided_map(seed)
   map = cartogram.resize(regions, page, Options { detail: 2, max_steps: Int(draw) % 64 })
   (ground, resized) = (regions.map(it => it.polygons), map.regions.map(it => it.polygons))
-  for (before, after, is_back) in [(ground, resized, false), (resized, ground, true)] {
+  for (before, after, way) in [(ground, resized, Way.there), (resized, ground, Way.back)] {
     for town in towns(before, edit rng) {
-      moved = (if is_back { map.warp.carry_back(town) } else { map.warp.carry(town) })
-        else panic("it's in the frame")
+      moved = carry(map, town, way)
       expect after.map(it => holds(it, moved)) == before.map(it => holds(it, town))
-
-      line = [town, page.min]
-      pieces = if is_back { map.warp.carry_line_back(line) } else { map.warp.carry_line(line) }
-      expect only(pieces).first() == moved
+      expect only(carry_line(map, [town, page.min], way)).first() == moved
     }
   }
 }

@@ -2,6 +2,7 @@
 
 import cartogram { Cartogram, Frame, Options, Point, Polygon, Region, Share }
 import random { Rng }
+import ../helpers/carry { Way, carry, carry_line, carry_polygon, only }
 import ../helpers/plain {
   Edge, area, distance, edges, exact, expect_lighter, holds, line_edges, signed_area,
 }
@@ -15,68 +16,57 @@ import ../maps/west_and_east { pair }
 data Journey {
   map: Cartogram,
   frame: Frame,
-  is_back: Bool,
+  way: Way,
   before: List<List<Polygon>>,
   after: List<List<Polygon>>,
 }
 
-fn Journey.new(source: ValuedSource, seed: Int, is_back: Bool) -> Journey {
+fn Journey.new(source: ValuedSource, seed: Int, way: Way) -> Journey {
   (regions, frame) = source.draw(seed)
   max_steps = if source == :atlas { 4 } else { 200 }
-  Journey.of(regions, frame, Options { max_steps, on_missing: :keep_area, detail: 8 }, is_back)
+  Journey.of(regions, frame, Options { max_steps, on_missing: :keep_area, detail: 8 }, way)
 }
 
-fn Journey.of(regions: [Region], frame: Frame, options: Options, is_back: Bool) -> Journey {
+fn Journey.of(regions: [Region], frame: Frame, options: Options, way: Way) -> Journey {
   map = cartogram.resize(regions, frame, options)
   (ground, resized) = (regions.map(it => it.polygons), map.regions.map(it => it.polygons))
-  (before, after) = if is_back { (resized, ground) } else { (ground, resized) }
-  Journey { map, frame, is_back, before, after }
+  (before, after) = if way == :back { (resized, ground) } else { (ground, resized) }
+  Journey { map, frame, way, before, after }
 }
 
 fn Journey.hair(self) -> F64 { @frame.max.x / 1e6 }
 
-fn Journey.point(self, point: Point, is_back: Bool) -> Point {
-  moved = if is_back { @map.warp.carry_back(point) } else { @map.warp.carry(point) }
-  moved else panic("it's in the frame")
-}
-
-fn Journey.carry(self, point: Point) -> Point { @point(point, @is_back) }
-fn Journey.undo(self, point: Point) -> Point { @point(point, not @is_back) }
+fn Journey.carry(self, point: Point) -> Point { carry(@map, point, @way) }
+fn Journey.undo(self, point: Point) -> Point { carry(@map, point, @way.opposite()) }
 
 // Returns how far off a point may be once it's carried. That's a hair, or where the warp stretches
 // more than a thousandfold, a hair for each thousandfold.
-fn Journey.margin(self, point: Point, is_back: Bool) -> F64 {
-  (moved, step) = (@point(point, is_back), @hair() / 1000.0)
+fn Journey.margin(self, point: Point, way: Way) -> F64 {
+  (moved, step) = (carry(@map, point, way), @hair() / 1000.0)
   var margin = @hair()
   for (dx, dy) in [(step, 0.0), (-step, 0.0), (0.0, step), (0.0, -step)] {
     beside = Point { x: point.x + dx, y: point.y + dy }
     if @frame.has(beside) {
-      margin = max(margin, distance(@point(beside, is_back), moved))
+      margin = max(margin, distance(carry(@map, beside, way), moved))
     }
   }
 
   margin
 }
 
-fn Journey.carry_margin(self, point: Point) -> F64 { @margin(point, @is_back) }
-fn Journey.undo_margin(self, point: Point) -> F64 { @margin(point, not @is_back) }
+fn Journey.carry_margin(self, point: Point) -> F64 { @margin(point, @way) }
+fn Journey.undo_margin(self, point: Point) -> F64 { @margin(point, @way.opposite()) }
 
 fn Journey.pieces(self, line: [Point], leeway: Share = 0.0) -> List<List<Point>> {
-  if @is_back {
-    @map.warp.carry_line_back(line, leeway)
-  } else {
-    @map.warp.carry_line(line, leeway)
-  }
+  carry_line(@map, line, @way, leeway)
 }
 
 fn Journey.line(self, line: [Point], leeway: Share = 0.0) -> List<Point> {
-  [piece] = @pieces(line, leeway) else panic("a line in the frame has one piece")
-  piece
+  only(@pieces(line, leeway))
 }
 
 fn Journey.polygon(self, polygon: Polygon, leeway: Share = 0.0) -> cartogram.CarriedPolygon {
-  if @is_back { return @map.warp.carry_polygon_back(polygon, leeway) }
-  @map.warp.carry_polygon(polygon, leeway)
+  carry_polygon(@map, polygon, @way, leeway)
 }
 
 fn Journey.anywhere(self, edit rng: Rng) -> Point {
@@ -93,8 +83,8 @@ fn Journey.landmark(self, edit rng: Rng) -> Point {
   Point { x: @frame.max.x * F64(rng.below(5)) / 4.0, y: @frame.max.y * F64(rng.below(5)) / 4.0 }
 }
 
-test "a point comes back to where it began" (source: ValuedSource, seed: Int, is_back: Bool) {
-  journey = Journey(source, seed, is_back)
+test "a point comes back to where it began" (source: ValuedSource, seed: Int, way: Way) {
+  journey = Journey(source, seed, way)
   var rng = random.new(seed)
   for _ in 0..50 {
     for point in [journey.anywhere(edit rng), journey.landmark(edit rng)] {
@@ -108,9 +98,9 @@ test "a point comes back to where it began" (source: ValuedSource, seed: Int, is
 test "an edge is carried where its points are, with no detours" (
   source: ValuedSource,
   seed: Int,
-  is_back: Bool,
+  way: Way,
 ) {
-  journey = Journey(source, seed, is_back)
+  journey = Journey(source, seed, way)
   var rng = random.new(seed)
   for i in 0..6 {
     a = if i == 0 { journey.anywhere(edit rng) } else { journey.landmark(edit rng) }
@@ -122,7 +112,7 @@ test "an edge is carried where its points are, with no detours" (
 test "where the ground is squeezed a millionfold or more, each thousandfold costs at most a hair" {
   set_time_limit(120s)
   regions = each(pair(1e6, 1.0), speck_in_land())
-  journey = Journey.of(regions, page, Options { detail: 8 }, each(false, true))
+  journey = Journey.of(regions, page, Options { detail: 8 }, each(Way.all))
   for edge in line_edges(ring("1,4.001 9,4.002 5,4 7,4 6,9 4.001,4.001 5,6")) {
     expect_true_course(journey, edge)
   }
@@ -160,9 +150,9 @@ fn expect_true_course(journey: Journey, edge: Edge) {
 test "a road passes through the same regions in the same order" (
   source: ValuedSource,
   seed: Int,
-  is_back: Bool,
+  way: Way,
 ) {
-  journey = Journey(source, seed, is_back)
+  journey = Journey(source, seed, way)
   var rng = random.new(seed)
   road = List.filled_by(4, _ => journey.anywhere(edit rng))
   expect itinerary(journey.line(road), journey.after) == itinerary(road, journey.before)
@@ -170,7 +160,7 @@ test "a road passes through the same regions in the same order" (
 
 test "straight roads meet the right regions under the default options" {
   set_time_limit(120s)
-  journey = Journey.of(atlas(1).regions, atlas_frame, Options {}, each(false, true))
+  journey = Journey.of(atlas(1).regions, atlas_frame, Options {}, each(Way.all))
   var rng = random.new(1)
   for _ in 0..20 {
     road = List.filled_by(2, _ => journey.anywhere(edit rng))
@@ -204,9 +194,9 @@ fn itinerary(line: [Point], regions: [List<Polygon>], margin: F64 = 0.0) -> List
 test "a district that follows a region's borders comes out on them" (
   source: ValuedSource,
   seed: Int,
-  is_back: Bool,
+  way: Way,
 ) {
-  journey = Journey(source, seed, is_back)
+  journey = Journey(source, seed, way)
   index = random.new(seed).below(journey.before.size)
   for i, given in journey.before[index] {
     (carried, expected) = (journey.polygon(given), journey.after[index][i])
@@ -224,11 +214,8 @@ test "a district that follows a region's borders comes out on them" (
   }
 }
 
-test "an edge has the same points in any line, even where the frame cuts it" (
-  seed: Int,
-  is_back: Bool,
-) {
-  journey = Journey(:quilt, seed, is_back)
+test "an edge has the same points in any line, even where the frame cuts it" (seed: Int, way: Way) {
+  journey = Journey(:quilt, seed, way)
   var rng = random.new(seed)
   river = List.filled_by(8, _ => {
     inside = journey.anywhere(edit rng)
@@ -254,9 +241,9 @@ const leeways: List<F64> = [0.00001, 0.0005, 0.02, 1.0]
 test "a lighter line keeps its own points and its regions, and stays near the full one" (
   source: ValuedSource,
   seed: Int,
-  is_back: Bool,
+  way: Way,
 ) {
-  journey = Journey(source, seed, is_back)
+  journey = Journey(source, seed, way)
   var rng = random.new(seed)
   road = List.filled_by(4, _ => journey.anywhere(edit rng))
   (full, own) = (journey.line(road), road.map(point => journey.carry(point)))
@@ -278,9 +265,9 @@ test "a lighter line keeps its own points and its regions, and stays near the fu
 
 test "a lighter line that goes through corners and along borders gains and loses no region" (
   seed: Int,
-  is_back: Bool,
+  way: Way,
 ) {
-  journey = Journey(:quilt, seed, is_back)
+  journey = Journey(:quilt, seed, way)
   var rng = random.new(seed)
   for _ in 0..4 {
     road = List.filled_by(2, _ => journey.landmark(edit rng))
@@ -306,7 +293,7 @@ fn is_among(visits: [Int?], all: [Int?]) -> Bool {
 
 test "half a pixel of leeway leaves out most of the points under the default options" {
   set_time_limit(120s)
-  journey = Journey.of(atlas(1).regions, atlas_frame, Options {}, each(false, true))
+  journey = Journey.of(atlas(1).regions, atlas_frame, Options {}, each(Way.all))
   var rng = random.new(1), kept = 0, added = 0
   for _ in 0..20 {
     road = List.filled_by(2, _ => journey.anywhere(edit rng))
@@ -332,9 +319,9 @@ fn Journey.sliver(self, edit rng: Rng) -> List<Point> {
 
 test "each carried ring keeps its direction, or the polygon says that one didn't" (
   seed: Int,
-  is_back: Bool,
+  way: Way,
 ) {
-  journey = Journey(:quilt, seed, is_back)
+  journey = Journey(:quilt, seed, way)
   var rng = random.new(seed)
   for leeway in [0.0, 0.0005, 1.0] {
     holes = List.filled_by(rng.below(3), _ => journey.sliver(edit rng))

@@ -2,14 +2,14 @@
 
 import cartogram { Cartogram, Point }
 import random
+import ../helpers/carry { carry }
 import ../helpers/plain { distance, line_edges }
 import ../helpers/sketch { at, ring, square_frame }
 import ../maps/squares { outbreak }
 import ../maps/west_and_east { east_square, resized_pair }
-import ./examples { there }
 
 fn miss(map: Cartogram, point: Point) -> F64 {
-  distance(map.warp.carry_back(there(map, point)) else panic("it's in the frame"), point)
+  distance(carry(map, carry(map, point), :back), point)
 }
 
 test "round trips along a shrinking region's border miss by no more than README.md says" {

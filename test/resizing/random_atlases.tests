@@ -1,6 +1,7 @@
 // Checks the rules on maps with dozens of curved and jagged regions, under the default options.
 
 import cartogram { Cartogram, Options, Point, Polygon }
+import ../helpers/carry { carry }
 import ../helpers/plain { area, edges, has_cut, holds, signed_area }
 import ../helpers/sketch { rings }
 import ../maps/atlases { Atlas, atlas, atlas_frame }
@@ -123,10 +124,6 @@ fn expect_true_report(given: Atlas, map: Cartogram) {
 
   expect map.total_errors.last() is some(last) and last.is_near(misplaced / whole_area, 1e-12)
   expect map.missing.is_empty()
-}
-
-fn carry(map: Cartogram, point: Point) -> Point {
-  map.warp.carry(point) else panic("the atlas is in the frame")
 }
 
 fn place(point: Point) -> Place { (point.x.bits(), point.y.bits()) }

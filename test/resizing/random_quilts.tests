@@ -2,6 +2,7 @@
 
 import cartogram { Cartogram, Frame, Options, Point, Region }
 import random { Rng }
+import ../helpers/carry { carry }
 import ../helpers/plain { area, contact, edges, holds }
 import ../helpers/sketch { moved, rings, square_frame }
 import ../maps/quilts { quilt, quilt_frame, quilt_size }
@@ -26,10 +27,6 @@ fn Setting.frame(self) -> Frame {
 fn Setting.resize(self, regions: [Region], max_steps: Size) -> Cartogram {
   placed = moved(regions, point => @place(point))
   cartogram.resize(placed, @frame(), Options { max_steps, on_missing: :keep_area, detail: 8 })
-}
-
-fn Setting.carry(self, map: Cartogram, point: Point) -> Point {
-  map.warp.carry(@place(point)) else panic("the quilt is in the frame")
 }
 
 // Some runs stop early, so that the steps on the way are judged too.
@@ -72,7 +69,7 @@ test "a shared border has the same points on both sides" (seed: Int, setting: Se
           y: edge.a.y + share * (edge.b.y - edge.a.y),
         }
 
-        landed = setting.carry(map, spot)
+        landed = carry(map, setting.place(spot))
         near = after[i].filter(it => it.distance(landed) < 1e-7)
         for j, other in before {
           if other.any(it => it.has(spot)) { expect near.any(it => after[j].has(it)) }
@@ -125,7 +122,7 @@ test "a carried point stays in its region, or in none" (seed: Int, setting: Sett
     for y in 0..quilt_size {
       // These odd offsets keep the point off every border.
       point = Point { x: F64(x) + 131.0 / 256.0, y: F64(y) + 227.0 / 512.0 }
-      landed = setting.carry(map, point)
+      landed = carry(map, setting.place(point))
       for i, region in regions {
         expect holds(map.regions[i].polygons, landed) == holds(region.polygons, point)
       }
