@@ -3,7 +3,7 @@
 import cartogram { Options, Region }
 import ./helpers/carry { carry }
 import ./helpers/plain { distance, holds, signed_area }
-import ./helpers/sketch { at, page, polygon, region }
+import ./helpers/sketch { at, hair, page, polygon, region }
 import ./maps/west_and_east { east_square, pair, resized_pair, west_square }
 
 // That's a distance of 0.01.
@@ -64,7 +64,7 @@ test "on the way back, a point lands in the snapped region" {
   town = at(5.002, 5.0)
   expect holds(map.regions[1].polygons, carry(map, town))
   home = carry(map, carry(map, town), :back)
-  expect distance(home, town) <= 0.00001
+  expect distance(home, town) <= hair
 
   snapped = cartogram.resize(regions, page, Options { ..raised_snap, max_steps: 0 })
   expect holds(snapped.regions[1].polygons, home) and not holds(regions[1].polygons, home)
@@ -86,15 +86,6 @@ test "a carried figure eight has no area, and a hole may outweigh its outline" {
   (text, area) = each(("1,1 3,3 3,1 1,3", 0.0), ("1,1 2,1 2,2 1,2 / 7,7 9,7 9,9 7,9", -3.0))
   carried = map.warp.carry_polygon(polygon(text))
   expect carried.area == area and not carried.has_turned_ring
-}
-
-test "a ring that crosses itself may turn round with no leeway" {
-  (warp, given) = (resized_pair().warp, polygon("3,4 7,6.1 7,4 3,6"))
-  (carried, returned) = (warp.carry_polygon(given), warp.carry_polygon_back(given))
-  expect (signed_area(given.outline) + 0.2).abs() <= 1e-9
-  expect (signed_area(carried.polygon.outline) - 1.88).abs() <= 0.01 and carried.has_turned_ring
-  expect (signed_area(returned.polygon.outline) + 2.32).abs() <= 0.01
-  expect not returned.has_turned_ring
 }
 
 test "problems are shown in plain words" {

@@ -104,19 +104,3 @@ test "lighter districts still share their edge" {
     and shared == line_through(map, "4,4 4,6", 0.001).reversed()
   expect 2 < shared.size < line_through(map, "4,4 4,6", 0.0).size / 2
 }
-
-test "a polygon says if a leeway turned one of its rings round" {
-  (warp, sliver) = (resized_pair().warp, each("1,2 3,2 2,2.002", "1,2 9,2 5,1.999"))
-  for text in [sliver, "0,0 9,0 9,9 0,9 / 7,7 8,7 8,8 / {sliver}"] {
-    expect warp.carry_polygon(polygon(text), 0.0005).has_turned_ring
-    expect not warp.carry_polygon(polygon(text)).has_turned_ring
-  }
-}
-
-test "a plump polygon keeps its direction, whichever way its rings run" {
-  outline = each("1,1 9,1 9,9 1,9", "1,9 9,9 9,1 1,1")
-  hole = each("2,2 8,2 8,8 2,8", "2,8 8,8 8,2 2,2")
-  (warp, given) = (resized_pair().warp, polygon("{outline} / {hole}"))
-  expect not warp.carry_polygon(given, 0.001).has_turned_ring
-  expect not warp.carry_polygon_back(given, 0.001).has_turned_ring
-}

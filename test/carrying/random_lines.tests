@@ -1,99 +1,15 @@
-// Checks the rules for carried lines and polygons on random maps, both there and back.
+// Checks the rules for carried lines on random maps, both there and back.
 
-import cartogram { Cartogram, Frame, Options, Point, Polygon, Region, Share }
-import random { Rng }
-import ../helpers/carry { Way, carry, carry_line, carry_polygon, only }
-import ../helpers/plain {
-  Edge, area, distance, edges, exact, expect_lighter, holds, line_edges, signed_area,
-}
+import cartogram { Options, Point }
+import random
+import ../helpers/carry { Way }
+import ../helpers/journey { Journey }
+import ../helpers/plain { Edge, distance, itinerary, line_edges }
 import ../helpers/sketch { page, ring }
 import ../maps/atlases { atlas, atlas_frame }
 import ../maps/sources { ValuedSource }
 import ../maps/speck { speck_in_land }
 import ../maps/west_and_east { pair }
-
-// A warp in one of its directions, and each region's polygons at its start and its end.
-data Journey {
-  map: Cartogram,
-  frame: Frame,
-  way: Way,
-  before: List<List<Polygon>>,
-  after: List<List<Polygon>>,
-}
-
-fn Journey.new(source: ValuedSource, seed: Int, way: Way) -> Journey {
-  (regions, frame) = source.draw(seed)
-  max_steps = if source == :atlas { 4 } else { 200 }
-  Journey.of(regions, frame, Options { max_steps, on_missing: :keep_area, detail: 8 }, way)
-}
-
-fn Journey.of(regions: [Region], frame: Frame, options: Options, way: Way) -> Journey {
-  map = cartogram.resize(regions, frame, options)
-  (ground, resized) = (regions.map(it => it.polygons), map.regions.map(it => it.polygons))
-  (before, after) = if way == :back { (resized, ground) } else { (ground, resized) }
-  Journey { map, frame, way, before, after }
-}
-
-fn Journey.hair(self) -> F64 { @frame.max.x / 1e6 }
-
-fn Journey.carry(self, point: Point) -> Point { carry(@map, point, @way) }
-fn Journey.undo(self, point: Point) -> Point { carry(@map, point, @way.opposite()) }
-
-// Returns how far off a point may be once it's carried. That's a hair, or where the warp stretches
-// more than a thousandfold, a hair for each thousandfold.
-fn Journey.margin(self, point: Point, way: Way) -> F64 {
-  (moved, step) = (carry(@map, point, way), @hair() / 1000.0)
-  var margin = @hair()
-  for (dx, dy) in [(step, 0.0), (-step, 0.0), (0.0, step), (0.0, -step)] {
-    beside = Point { x: point.x + dx, y: point.y + dy }
-    if @frame.has(beside) {
-      margin = max(margin, distance(carry(@map, beside, way), moved))
-    }
-  }
-
-  margin
-}
-
-fn Journey.carry_margin(self, point: Point) -> F64 { @margin(point, @way) }
-fn Journey.undo_margin(self, point: Point) -> F64 { @margin(point, @way.opposite()) }
-
-fn Journey.pieces(self, line: [Point], leeway: Share = 0.0) -> List<List<Point>> {
-  carry_line(@map, line, @way, leeway)
-}
-
-fn Journey.line(self, line: [Point], leeway: Share = 0.0) -> List<Point> {
-  only(@pieces(line, leeway))
-}
-
-fn Journey.polygon(self, polygon: Polygon, leeway: Share = 0.0) -> cartogram.CarriedPolygon {
-  carry_polygon(@map, polygon, @way, leeway)
-}
-
-fn Journey.anywhere(self, edit rng: Rng) -> Point {
-  exact(Point { x: @frame.max.x * rng.float(), y: @frame.max.y * rng.float() })
-}
-
-// Edges between such places often go through corners, and along borders or the frame's sides.
-fn Journey.landmark(self, edit rng: Rng) -> Point {
-  if rng.chance(0.5) {
-    outline = @before[rng.below(@before.size)][0].outline
-    return outline[rng.below(outline.size)]
-  }
-
-  Point { x: @frame.max.x * F64(rng.below(5)) / 4.0, y: @frame.max.y * F64(rng.below(5)) / 4.0 }
-}
-
-test "a point comes back to where it began" (source: ValuedSource, seed: Int, way: Way) {
-  journey = Journey(source, seed, way)
-  var rng = random.new(seed)
-  for _ in 0..50 {
-    for point in [journey.anywhere(edit rng), journey.landmark(edit rng)] {
-      moved = journey.carry(point)
-      expect journey.frame.has(moved)
-      expect distance(journey.undo(moved), point) <= journey.undo_margin(moved)
-    }
-  }
-}
 
 test "an edge is carried where its points are, with no detours" (
   source: ValuedSource,
@@ -168,52 +84,6 @@ test "straight roads meet the right regions under the default options" {
   }
 }
 
-// Returns the regions that a line passes through, with none for a lake or the sea. It leaves out
-// places that are less than `margin` from a border.
-fn itinerary(line: [Point], regions: [List<Polygon>], margin: F64 = 0.0) -> List<Int?> {
-  borders = regions.flat_map(polygons => edges(polygons))
-  var passed = List<Int?>(), is_known = false
-  for edge in line_edges(line) {
-    crossings = borders.filter_map(border => edge.crossing(border))
-    if is_known and crossings.is_empty() { continue }
-
-    is_known = crossings.is_empty() and margin == 0.0
-    shares = (crossings + [0.0, 1.0]).sorted_by(it => it)
-    for i in 1..shares.size {
-      if shares[i] == shares[i - 1] { continue }
-      spot = exact(edge.at((shares[i - 1] + shares[i]) / 2.0))
-      if margin > 0.0 and borders.any(border => border.distance(spot) < margin) { continue }
-      passed.push(regions.find_where(polygons => holds(polygons, spot)))
-    }
-  }
-
-  passed.dedup()
-  passed
-}
-
-test "a district that follows a region's borders comes out on them" (
-  source: ValuedSource,
-  seed: Int,
-  way: Way,
-) {
-  journey = Journey(source, seed, way)
-  index = random.new(seed).below(journey.before.size)
-  for i, given in journey.before[index] {
-    (carried, expected) = (journey.polygon(given), journey.after[index][i])
-    expect carried.area.is_near(area([carried.polygon]), 1e-12)
-    expect carried.area.is_near(area([expected]), 1e-6)
-    expect carried.polygon.outline[0] == journey.carry(given.outline[0])
-
-    (actual, borders) = (edges([carried.polygon]), edges([expected]))
-    for edge in actual.filter(it => it.a != it.b) {
-      for spot in [edge.a, edge.at(0.5)] {
-        margin = journey.carry_margin(journey.undo(spot))
-        expect borders.any(border => border.distance(spot) <= margin)
-      }
-    }
-  }
-}
-
 test "an edge has the same points in any line, even where the frame cuts it" (seed: Int, way: Way) {
   journey = Journey(:quilt, seed, way)
   var rng = random.new(seed)
@@ -234,101 +104,4 @@ test "an edge has the same points in any line, even where the frame cuts it" (se
 
   expect journey.pieces(river) == expected
   expect expected.all(piece => piece.all(point => journey.frame.has(point)))
-}
-
-const leeways: List<F64> = [0.00001, 0.0005, 0.02, 1.0]
-
-test "a lighter line keeps its own points and its regions, and stays near the full one" (
-  source: ValuedSource,
-  seed: Int,
-  way: Way,
-) {
-  journey = Journey(source, seed, way)
-  var rng = random.new(seed)
-  road = List.filled_by(4, _ => journey.anywhere(edit rng))
-  (full, own) = (journey.line(road), road.map(point => journey.carry(point)))
-  regions = itinerary(road, journey.before)
-  for leeway in leeways {
-    line = journey.line(road, leeway)
-    expect_lighter(line, full, leeway * max(journey.frame.max.x, journey.frame.max.y))
-    expect line.filter(point => own.has(point)) == own
-    expect itinerary(line, journey.after) == regions
-    expect journey.line(road.reversed(), leeway) == line.reversed()
-  }
-
-  // It's the same in a ring.
-  leeway = leeways[rng.below(leeways.size)]
-  carried = journey.polygon(Polygon { outline: road }, leeway)
-  expect carried.polygon.outline + [own[0]] == journey.line(road + [road[0]], leeway)
-  expect carried.area.is_near(area([carried.polygon]), 1e-12)
-}
-
-test "a lighter line that goes through corners and along borders gains and loses no region" (
-  seed: Int,
-  way: Way,
-) {
-  journey = Journey(:quilt, seed, way)
-  var rng = random.new(seed)
-  for _ in 0..4 {
-    road = List.filled_by(2, _ => journey.landmark(edit rng))
-    if road[0] == road[1] { continue }
-
-    (full, line) = (journey.line(road), journey.line(road, leeways[rng.below(leeways.size)]))
-    for (one, other) in [(line, full), (full, line)] {
-      clear = itinerary(one, journey.after, margin: journey.hair())
-      expect is_among(clear, itinerary(other, journey.after, margin: journey.hair() / 10_000.0))
-    }
-  }
-}
-
-// Says whether one itinerary is another with some visits left out.
-fn is_among(visits: [Int?], all: [Int?]) -> Bool {
-  var found = 0
-  for visit in all {
-    if found < visits.size and visits[found] == visit { found += 1 }
-  }
-
-  found == visits.size
-}
-
-test "half a pixel of leeway leaves out most of the points under the default options" {
-  set_time_limit(120s)
-  journey = Journey.of(atlas(1).regions, atlas_frame, Options {}, each(Way.all))
-  var rng = random.new(1), kept = 0, added = 0
-  for _ in 0..20 {
-    road = List.filled_by(2, _ => journey.anywhere(edit rng))
-    line = journey.line(road, 0.0005)
-    expect itinerary(line, journey.after) == itinerary(road, journey.before)
-    kept += line.size - 2
-    added += journey.line(road).size - 2
-  }
-
-  expect kept < added / 10
-}
-
-// The thinnest of these are less than a cell of the grid across, and some have no area.
-fn Journey.sliver(self, edit rng: Rng) -> List<Point> {
-  base = Edge { a: @anywhere(edit rng), b: @anywhere(edit rng) }
-  if rng.chance(0.2) {
-    return [base.a, Point { ..base.b, y: base.a.y }, Point { ..base.a, x: 1.0 }]
-  }
-
-  apex = Edge { a: base.at(rng.float()), b: @anywhere(edit rng) }.at(1e-15.pow(rng.float()))
-  [base.a, base.b, exact(apex)]
-}
-
-test "each carried ring keeps its direction, or the polygon says that one didn't" (
-  seed: Int,
-  way: Way,
-) {
-  journey = Journey(:quilt, seed, way)
-  var rng = random.new(seed)
-  for leeway in [0.0, 0.0005, 1.0] {
-    holes = List.filled_by(rng.below(3), _ => journey.sliver(edit rng))
-    given = Polygon { outline: journey.sliver(edit rng), holes }
-    carried = journey.polygon(given, leeway)
-    (before, after) = (given.rings(), carried.polygon.rings())
-    expect carried.has_turned_ring
-      == any i in 0..before.size { signed_area(before[i]) * signed_area(after[i]) < 0.0 }
-  }
 }

@@ -136,6 +136,29 @@ pub fn holds(polygons: [Polygon], point: Point) -> Bool {
   edges(polygons).count(edge => edge.a.x <= point.x < edge.b.x and side(edge, point) < 0) % 2 == 1
 }
 
+// Returns the regions that a line passes through, with none for a lake or the sea. It leaves out
+// places that are less than `margin` from a border.
+pub fn itinerary(line: [Point], regions: [List<Polygon>], margin: F64 = 0.0) -> List<Int?> {
+  borders = regions.flat_map(polygons => edges(polygons))
+  var passed = List<Int?>(), is_known = false
+  for edge in line_edges(line) {
+    crossings = borders.filter_map(border => edge.crossing(border))
+    if is_known and crossings.is_empty() { continue }
+
+    is_known = crossings.is_empty() and margin == 0.0
+    shares = (crossings + [0.0, 1.0]).sorted_by(it => it)
+    for i in 1..shares.size {
+      if shares[i] == shares[i - 1] { continue }
+      spot = exact(edge.at((shares[i - 1] + shares[i]) / 2.0))
+      if margin > 0.0 and borders.any(border => border.distance(spot) < margin) { continue }
+      passed.push(regions.find_where(polygons => holds(polygons, spot)))
+    }
+  }
+
+  passed.dedup()
+  passed
+}
+
 pub fn area(polygons: [Polygon]) -> F64 {
   var total = 0.0
   for polygon in polygons {

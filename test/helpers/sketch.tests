@@ -4,6 +4,9 @@ import /src/shapes { Frame, Point, Polygon, Region }
 
 pub const page = square_frame(0.0, 10.0)
 
+// A millionth of the page's side.
+pub const hair = 0.00001
+
 pub fn at(x: F64, y: F64) -> Point { Point { x, y } }
 
 pub fn square_frame(low: F64, high: F64) -> Frame {
