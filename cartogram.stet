@@ -2,9 +2,10 @@
 
 pub module
 
-import ./src/borders { Borders, join }
+import ./src/borders { Borders }
 import ./src/crossings { is_free_of_crossings }
 import ./src/grid { Grid }
+import ./src/join { join }
 import ./src/pace { Goals }
 import ./src/shapes
 import ./src/solver { solve }

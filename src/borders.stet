@@ -2,13 +2,10 @@
 // it by its index, so however it moves, it stays shared.
 
 import ./grid { Grid, GridPoint, turn }
-import ./layout { mend }
-import ./shapes { Frame, Point, Polygon, Problem, Region }
-import ./snap { least_reach, snap }
-import ./survey { Survey }
+import ./shapes { Point, Polygon }
 import ./terms/area { places, shoelace, twice_bounded, twice_enclosed }
 import ./terms/drawing { Loop, drawn, loops, shows }
-import ./terms/frame { is_in_frame, keeps_places }
+import ./terms/frame { keeps_places }
 import ./terms/links {
   Link, Middles, are_distinct, is_ascending, is_chain, links, pieces_ahead, renumbered, split_path,
 }
@@ -24,57 +21,6 @@ pub data Ring {
 
 // Each outline is followed by its holes, in the order that the caller gave them.
 pub data Borders { points: List<GridPoint>, rings: List<Ring>, region_count: Size }
-
-// Makes one map of the regions, by joining them wherever they're within `reach` of each other,
-// which is measured in cells.
-pub fn join(regions: [Region], frame: Frame, grid: Grid, reach: F64) -> Borders fails Problem {
-  claim if succeeds { is_in_frame(result.points, grid.corner) }
-  claim succeeds
-    or fails :outside_frame(_, _)
-    or fails :tangled(_, _)
-    or fails :overlap(_, _, _)
-    or fails :no_area(_)
-
-  given = as_given(regions, frame, grid)
-  survey = Survey(given, max(reach, least_reach))
-  var (borders, sources) = snap(given, grid.corner, survey.reach)
-  mend(edit borders, sources, survey, grid.corner) catch clash {
-    near = grid.point(clash.near)
-    first = regions[min(clash.one, clash.other)].name
-    if clash.one == clash.other { fail :tangled(first, near) }
-    fail :overlap(first, regions[max(clash.one, clash.other)].name, near)
-  }
-
-  for index, area in borders.areas() {
-    if area <= 0.0 { fail :no_area(regions[index].name) }
-  }
-
-  borders
-}
-
-// Returns the regions' rings on the grid, each with points of its own.
-fn as_given(regions: [Region], frame: Frame, grid: Grid) -> Borders fails Problem {
-  claim if succeeds { is_in_frame(result.points, grid.corner) } else { fails :outside_frame(_, _) }
-
-  var borders = Borders { points: [], rings: [], region_count: regions.size }
-  for index, region in regions {
-    for polygon in region.polygons {
-      for position, points in polygon.rings() {
-        var ring = Ring { region: index, corners: [], is_hole: position > 0 }
-        for point in points {
-          if not frame.has(point) { fail :outside_frame(region.name, point) }
-          ring.corners.push(borders.points.size)
-          borders.points.push(grid.nearest(point))
-        }
-
-        ring.is_region_on_left = (ring.twice_signed_area(borders.points) > 0) != ring.is_hole
-        borders.rings.push(ring)
-      }
-    }
-  }
-
-  borders
-}
 
 // Splits each edge at its middle, if it has one, and then its two parts in the same way.
 pub fn Ring.subdivide(edit self, middles: Middles) {

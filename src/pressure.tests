@@ -1,6 +1,6 @@
 import random
-import ./borders { join }
 import ./grid { Grid }
+import ./join { join }
 import ./layout { triangulate }
 import ./refine { refine }
 import ./shapes { Point, Polygon, Region }

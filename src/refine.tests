@@ -1,6 +1,6 @@
 import math { tau }
-import ./borders { join }
 import ./grid { Grid }
+import ./join { join }
 import ./layout { triangulate }
 import ./mesh { expect_tiling }
 import ./shapes { Point, Polygon, Region }

@@ -1,6 +1,6 @@
 import random
-import ./borders { join }
 import ./grid { Grid }
+import ./join { join }
 import ./layout { triangulate }
 import ./pressure { rubber_sheet }
 import ./refine { refine }

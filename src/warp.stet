@@ -7,7 +7,7 @@ import ./grid { Grid, GridPoint, turn }
 import ./leg { Landmark, Leg, landmarks }
 import ./mesh { Mesh }
 import ./shapes { CarriedPolygon, CarryProblem, Frame, Point, Polygon, Share }
-import ./snap { least_reach }
+import ./join/snap { least_reach }
 import ./step { is_unfolded }
 import ./straighten { straighten, straighten_where }
 import ./terms/area { shoelace }

@@ -1,9 +1,9 @@
 // Tells a real overlap from a sliver, by measuring the rings as the caller gave them. Snapped rings
 // can't tell, since snapping may widen a sliver.
 
-import ./borders { Borders }
-import ./grid { GridPoint, turn }
-import ./nearby { distance_to_segment }
+import ../borders { Borders }
+import ../grid { GridPoint, turn }
+import ../nearby { distance_to_segment }
 
 // Rounding both sides of a sliver to the grid can make it nearly this many cells thicker.
 const rounding = 1.5

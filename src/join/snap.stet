@@ -6,11 +6,11 @@
 // the same course, whatever points they list.
 
 import vectors { vec2 }
-import ./borders { Borders, Ring }
-import ./grid { GridPoint, turn }
-import ./nearby { PointTree }
-import ./terms/frame { is_in_frame }
-import ./terms/links { Link }
+import ../borders { Borders, Ring }
+import ../grid { GridPoint, turn }
+import ../nearby { PointTree }
+import ../terms/frame { is_in_frame }
+import ../terms/links { Link }
 
 // Rounding to the grid can part borders by nearly this many cells, so no reach is less.
 pub const least_reach = 2.0
@@ -88,6 +88,9 @@ fn redraw(given: Borders, corners: [GridPoint], homes: [Int], reach: F64) -> (Li
       // An edge is worked out from its lower end, so that rounding is the same on both its sides.
       (start, end) = (given.points[from], given.points[to])
       (a, b) = if (start.x, start.y) < (end.x, end.y) { (start, end) } else { (end, start) }
+
+      // The search for corners is skipped if the edge has no length, or if it has already been
+      // drawn straight from one home to the other, as it usually has on a border's second side.
       is_known_straight = a == b or sources.get(unordered(homes[from], homes[to])) == (a, b)
       var visited = if is_known_straight { [] } else { course(tree, corners, a, b, reach) }
       if a != start { visited.reverse() }
