@@ -7,7 +7,8 @@ import ./terms/area { places, shoelace, twice_bounded, twice_enclosed }
 import ./terms/drawing { Loop, drawn, loops, shows }
 import ./terms/frame { keeps_places }
 import ./terms/links {
-  Link, Middles, are_distinct, is_ascending, is_chain, links, pieces_ahead, renumbered, split_path,
+  Link, Waypoints, are_distinct, is_ascending, is_chain, links, pieces_ahead, renumbered,
+  split_path,
 }
 import ./terms/rounds { is_same_but_for_corners }
 
@@ -22,29 +23,32 @@ pub data Ring {
 // Each outline is followed by its holes, in the order that the caller gave them.
 pub data Borders { points: List<GridPoint>, rings: List<Ring>, region_count: Size }
 
-// Splits each edge at its middle, if it has one, and then its two parts in the same way.
-pub fn Ring.subdivide(edit self, middles: Middles) {
+// Returns an edge's key, which is the same whichever way it runs.
+pub fn edge_key(from: Int, to: Int) -> Link { (min(from, to), max(from, to)) }
+
+// Takes each edge through its waypoint, if it has one, and then its two parts in the same way.
+pub fn Ring.reroute(edit self, waypoints: Waypoints) {
   claim is_same_but_for_corners(old self, self)
-  claim if is_ascending(middles) { links(self) == split_path(middles, links(old self)) }
+  claim if is_ascending(waypoints) { links(self) == split_path(waypoints, links(old self)) }
 
   var corners = List<Int>(), ahead = List<Int>()
   spec var done: [Link] = []
   for index, start in @corners {
     invariant ahead.is_empty() and corners.first() == if index > 0 { @corners[0] } else { none }
     invariant is_chain(done, corners, if index > 0 { links(self)[index - 1].1 } else { 0 })
-    invariant if is_ascending(middles) { done == split_path(middles, links(self)[..index]) }
+    invariant if is_ascending(waypoints) { done == split_path(waypoints, links(self)[..index]) }
 
     var from = start
     ahead.push(@corner_after(index))
     while ahead.last() is some(to) {
       invariant is_chain(done, corners, from) and (ahead.first() else from) == links(self)[index].1
       invariant (corners.first() else from) == @corners[0] and corners.size + ahead.size > 0
-      invariant if is_ascending(middles) {
-        done + pieces_ahead(middles, from, ahead) == split_path(middles, links(self)[..=index])
+      invariant if is_ascending(waypoints) {
+        done + pieces_ahead(waypoints, from, ahead) == split_path(waypoints, links(self)[..=index])
       }
 
-      if middles.get((min(from, to), max(from, to))) is some(between) {
-        ahead.push(between)
+      if waypoints.get(edge_key(from, to)) is some(waypoint) {
+        ahead.push(waypoint)
       } else {
         spec done = done + [(from, to)]
         corners.push(from)

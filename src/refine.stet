@@ -1,10 +1,10 @@
 // Adds points along long edges, so that borders can bend and the ground between them can stretch.
 
-import ./borders { Borders }
+import ./borders { Borders, edge_key }
 import ./grid { GridPoint, is_obtuse, turn }
 import ./mesh { Mesh, next, previous }
 import ./terms/frame { keeps_lines }
-import ./terms/links { Middles, are_new, links, split_path }
+import ./terms/links { Waypoints, are_new, links, split_path }
 import ./terms/rounds { is_same_but_for_corners }
 
 // However small a ring is, edges at its corners should be about this share of its width.
@@ -32,7 +32,7 @@ pub fn refine(
   edit mesh: Mesh,
   edit borders: Borders,
   longest: F64,
-) -> (List<F64>, ProofOnly<Middles>) {
+) -> (List<F64>, ProofOnly<Waypoints>) {
   claim borders.region_count == old borders.region_count
     and borders.rings.size == (old borders.rings).size
   claim every i, ring in old borders.rings {
@@ -50,46 +50,48 @@ pub fn refine(
     for corner in ring.corners { spacings[corner] = min(spacings[corner], spacing) }
   }
 
-  var middles = Middles(), passes = 0
+  var waypoints = Waypoints(), passes = 0
   while split_long_edges(
     edit mesh,
     edit spacings,
-    edit middles,
+    edit waypoints,
     longest,
     passes < max_facing_passes,
   ) {
-    invariant are_added(middles, (old mesh.points).size, mesh.points)
+    invariant are_added(waypoints, (old mesh.points).size, mesh.points)
 
     passes += 1
   }
 
   borders.points = mesh.points
-  for edit ring in borders.rings { ring.subdivide(middles) }
-  (spacings, proof_only(middles))
+  for edit ring in borders.rings { ring.reroute(waypoints) }
+  (spacings, proof_only(waypoints))
 }
 
-spec fn are_added(middles: Middles, first: Int, points: [GridPoint]) -> Bool {
-  are_new(middles, first) and first <= points.size and keeps_lines(middles, points)
+spec fn are_added(waypoints: Waypoints, first: Int, points: [GridPoint]) -> Bool {
+  are_new(waypoints, first) and first <= points.size and keeps_lines(waypoints, points)
 }
 
 // Makes one pass over the mesh, and says whether it split anything. `spacings` has the length that
-// edges should have at each point, and `middles` gets the point that each border is split at.
+// edges should have at each point, and `waypoints` gets the point that each border is split at.
 fn split_long_edges(
   edit mesh: Mesh,
   edit spacings: List<F64>,
-  edit middles: Middles,
+  edit waypoints: Waypoints,
   longest: F64,
   faces_corners: Bool,
 ) -> Bool {
   claim (old mesh.points).is_prefix_of(mesh.points)
   claim every first: Int {
-    if are_added(old middles, first, old mesh.points) { are_added(middles, first, mesh.points) }
+    if are_added(old waypoints, first, old mesh.points) { are_added(waypoints, first, mesh.points) }
   }
 
   points_before = mesh.points.size
   for side in 0..mesh.side_count() {
     invariant every first: Int {
-      if are_added(old middles, first, old mesh.points) { are_added(middles, first, mesh.points) }
+      if are_added(old waypoints, first, old mesh.points) {
+        are_added(waypoints, first, mesh.points)
+      }
     }
 
     (from, to) = (mesh.from(side), mesh.to(side))
@@ -102,9 +104,9 @@ fn split_long_edges(
     share = foot else if is_long { 0.5 } else { continue }
 
     is_border = mesh.is_border(side)
-    middle = mesh.split(side, share) else continue
+    added = mesh.split(side, share) else continue
     spacings.push(spacing)
-    if is_border { middles[(min(from, to), max(from, to))] = middle }
+    if is_border { waypoints[edge_key(from, to)] = added }
   }
 
   mesh.points.size > points_before

@@ -123,14 +123,14 @@ fn remesh(edit borders: Borders, limits: Limits) -> (Mesh, List<F64>, ProofOnly<
   claim redraws(result.2, old borders.rings, borders.rings)
   claim borders.points == result.0.points
     and keeps_places(result.2.numbers, old borders.points, borders.points)
-  claim keeps_lines(result.2.middles, borders.points)
+  claim keeps_lines(result.2.waypoints, borders.points)
 
   numbers = borders.drop_unused_points()
   spec renamed = borders.rings
   var mesh = triangulate(borders, limits.corner) catch _ { panic("no step makes borders cross") }
-  spec first_middle = mesh.points.size
-  (spacings, middles) = refine(edit mesh, edit borders, limits.longest_edge)
-  spec redrawing = Redrawing { numbers, middles, first_middle }
+  spec first_waypoint = mesh.points.size
+  (spacings, waypoints) = refine(edit mesh, edit borders, limits.longest_edge)
+  spec redrawing = Redrawing { numbers, waypoints, first_waypoint }
   prove every i, ring in old borders.rings {
     is_numbered(numbers, links(ring)) and links(borders.rings[i]) == redrawn(redrawing, links(ring))
   } by {

@@ -1,5 +1,4 @@
-// Finds the ground that snapped borders give to two regions, or to one in a way that makes no
-// sense.
+// Finds the overlaps that are left after snapping, between two regions or one region's own rings.
 
 import ../borders { Borders }
 import ../grid { weighted_mean }

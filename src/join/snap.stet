@@ -6,7 +6,7 @@
 // the same course, whatever points they list.
 
 import vectors { vec2 }
-import ../borders { Borders, Ring }
+import ../borders { Borders, Ring, edge_key }
 import ../grid { GridPoint, turn }
 import ../nearby { PointTree }
 import ../terms/frame { is_in_frame }
@@ -21,9 +21,6 @@ const tiebreak = vec2(0.0314159, 0.0141421)
 
 // For each edge that snapping drew, the ends of one that it stands for.
 pub type Sources = Map<Link, (GridPoint, GridPoint)>
-
-// Returns an edge's key, which is the same whichever way it runs.
-pub fn unordered(from: Int, to: Int) -> Link { (min(from, to), max(from, to)) }
 
 // Keeps the first of each cluster of points as a corner, and snaps the borders to those.
 pub fn snap(given: Borders, frame: GridPoint, reach: F64) -> (Borders, Sources) {
@@ -91,14 +88,14 @@ fn redraw(given: Borders, corners: [GridPoint], homes: [Int], reach: F64) -> (Li
 
       // The search for corners is skipped if the edge has no length, or if it has already been
       // drawn straight from one home to the other, as it usually has on a border's second side.
-      is_known_straight = a == b or sources.get(unordered(homes[from], homes[to])) == (a, b)
+      is_known_straight = a == b or sources.get(edge_key(homes[from], homes[to])) == (a, b)
       var visited = if is_known_straight { [] } else { course(tree, corners, a, b, reach) }
       if a != start { visited.reverse() }
 
       for next in visited + [homes[to]] {
         last = drawn[drawn.size - 1]
         if next == last { continue }
-        sources[unordered(last, next)] = (a, b)
+        sources[edge_key(last, next)] = (a, b)
         drawn.push(next)
       }
     }

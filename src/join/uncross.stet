@@ -1,12 +1,12 @@
 // Deals with the edges that still cross after snapping.
 
-import ../borders { Borders }
+import ../borders { Borders, edge_key }
 import ../grid { GridPoint, turn, weighted_mean }
 import ../layout { lay }
 import ../mesh { Crossing, Mesh }
 import ../terms/frame { is_in_frame }
 import ../terms/links { Link }
-import ./snap { Sources, snap_finely, unordered }
+import ./snap { Sources, snap_finely }
 import ./survey { Clash, Survey }
 
 // Gives edges a corner where they cross, and returns a mesh that has them all. It fails if they cut
@@ -30,8 +30,8 @@ pub fn uncross(edit borders: Borders, sources: Sources, survey: Survey, corner: 
       (a, b) = (borders.points[added.0], borders.points[added.1])
       (c, d) = (borders.points[existing.0], borders.points[existing.1])
       near = weighted_mean([a, b], [turn(c, d, b).abs(), turn(c, d, a).abs()])
-      if sources.get(unordered(added.0, added.1)) is some(one)
-          and sources.get(unordered(existing.0, existing.1)) is some(other)
+      if sources.get(edge_key(added.0, added.1)) is some(one)
+          and sources.get(edge_key(existing.0, existing.1)) is some(other)
           and survey.is_clear_crossing(one, other) {
         fail Clash {
           one: region_along(added, borders),

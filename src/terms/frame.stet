@@ -5,7 +5,7 @@ import ../grid { GridPoint }
 import ../step { is_on_same_sides, is_unfolded }
 import ../warp { Stage }
 import ./area { place }
-import ./links { Link, Middles, links, ordered, pieces, renumbered }
+import ./links { Link, Waypoints, links, edge_key, pieces, renumbered }
 import ./rounds { course, is_numbered, leads_to, redrawn, renumbered_link }
 import ./sharing { shared_borders_are_kept }
 
@@ -36,11 +36,11 @@ pub spec fn keeps_places(numbers: [Int?], before: [GridPoint], after: [GridPoint
 }
 
 // An upright or level edge is still straight after it's split.
-pub spec fn keeps_lines(middles: Middles, points: [GridPoint]) -> Bool {
-  every link, middle in middles {
-    (a, b, added) = (place(points, link.0), place(points, link.1), place(points, middle))
+pub spec fn keeps_lines(waypoints: Waypoints, points: [GridPoint]) -> Bool {
+  every link, waypoint in waypoints {
+    (a, b, added) = (place(points, link.0), place(points, link.1), place(points, waypoint))
     0 <= min(link.0, link.1)
-      and max(link.0, link.1) < middle < points.size
+      and max(link.0, link.1) < waypoint < points.size
       and (if a.x == b.x { added.x == a.x })
       and (if a.y == b.y { added.y == a.y })
   }
@@ -50,7 +50,7 @@ pub spec fn keeps_lines(middles: Middles, points: [GridPoint]) -> Bool {
 // the points where the stage leaves them. That folds no triangle, and keeps to the frame.
 pub spec fn moves_safely(stage: Stage, corner: GridPoint) -> Bool {
   keeps_places(stage.round.redrawing.numbers, stage.round.before.points, stage.mesh.points)
-    and keeps_lines(stage.round.redrawing.middles, stage.mesh.points)
+    and keeps_lines(stage.round.redrawing.waypoints, stage.mesh.points)
     and stage.round.after.points == stage.moved
     and is_unfolded(stage.mesh, stage.moved)
     and is_on_same_sides(stage.mesh.points, stage.moved, corner)
@@ -132,24 +132,24 @@ proof fn round_keeps_to_side(stage: Stage, path: [Link], side: FrameSide, corner
 
   first = renumbered_link(redrawing.numbers, path[0])
   if path.size > 1 { round_keeps_to_side(stage, path[1..], side, corner) }
-  pieces_keep_to_side(redrawing.middles, stage.mesh.points, first, side, corner)
+  pieces_keep_to_side(redrawing.waypoints, stage.mesh.points, first, side, corner)
 }
 
 proof fn pieces_keep_to_side(
-  middles: Middles,
+  waypoints: Waypoints,
   points: [GridPoint],
   link: Link,
   side: FrameSide,
   corner: GridPoint,
 ) {
-  require keeps_lines(middles, points)
+  require keeps_lines(waypoints, points)
   decreases Int.max_value() - max(link.0, link.1)
   claim if runs_along(points, link, side, corner) {
-    every piece in pieces(middles, link) { runs_along(points, piece, side, corner) }
+    every piece in pieces(waypoints, link) { runs_along(points, piece, side, corner) }
   }
 
-  if middles.get(ordered(link)) is some(middle) {
-    pieces_keep_to_side(middles, points, (link.0, middle), side, corner)
-    pieces_keep_to_side(middles, points, (middle, link.1), side, corner)
+  if waypoints.get(edge_key(link)) is some(waypoint) {
+    pieces_keep_to_side(waypoints, points, (link.0, waypoint), side, corner)
+    pieces_keep_to_side(waypoints, points, (waypoint, link.1), side, corner)
   }
 }

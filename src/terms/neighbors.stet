@@ -3,7 +3,7 @@
 import ../borders { Borders }
 import ../warp { Stage }
 import ./contact { crosses, has_no_crossing, is_end, lies_on }
-import ./links { Link, Middles, are_new, links, ordered, pieces }
+import ./links { Link, Waypoints, are_new, links, edge_key, pieces }
 import ./rounds { Redrawing, is_one_to_one, is_numbered, leads_to, redrawn, renumbered_link }
 
 // Two paths have some place in common.
@@ -29,7 +29,7 @@ spec fn share_end(one: Link, other: Link) -> Bool { is_end(one.0, other) or is_e
 
 spec fn share_edge(path: [Link], other_path: [Link]) -> Bool {
   any one in path {
-    any other in other_path { ordered(one) == ordered(other) }
+    any other in other_path { edge_key(one) == edge_key(other) }
   }
 }
 
@@ -114,55 +114,57 @@ proof fn redrawing_keeps_neighbors(redrawing: Redrawing, a: [Link], b: [Link]) {
     (one, other) =
       (renumbered_link(redrawing.numbers, a[0]), renumbered_link(redrawing.numbers, b[0]))
     prove shares_alike(a, b, [one], [other])
-    splitting_keeps_neighbors(redrawing.middles, redrawing.first_middle, one, other)
+    splitting_keeps_neighbors(redrawing.waypoints, redrawing.first_waypoint, one, other)
   }
 }
 
-proof fn splitting_keeps_neighbors(middles: Middles, first: Int, one: Link, other: Link) {
-  require are_new(middles, first), max(one.0, one.1) < first, max(other.0, other.1) < first
-  claim shares_alike([one], [other], pieces(middles, one), pieces(middles, other))
+proof fn splitting_keeps_neighbors(waypoints: Waypoints, first: Int, one: Link, other: Link) {
+  require are_new(waypoints, first), max(one.0, one.1) < first, max(other.0, other.1) < first
+  claim shares_alike([one], [other], pieces(waypoints, one), pieces(waypoints, other))
 
-  pieces_have_one_source(middles, first, one)
-  pieces_have_one_source(middles, first, other)
-  prove pieces(middles, one)[0].0 == one.0 and pieces(middles, other)[0].0 == other.0
-  prove pieces(middles, one)[pieces(middles, one).size - 1].1 == one.1
-    and pieces(middles, other)[pieces(middles, other).size - 1].1 == other.1
+  pieces_have_one_source(waypoints, first, one)
+  pieces_have_one_source(waypoints, first, other)
+  prove pieces(waypoints, one)[0].0 == one.0 and pieces(waypoints, other)[0].0 == other.0
+  prove pieces(waypoints, one)[pieces(waypoints, one).size - 1].1 == one.1
+    and pieces(waypoints, other)[pieces(waypoints, other).size - 1].1 == other.1
 }
 
-// The unsplit edge that a link is part of. For a link from a middle to itself, it's that middle's.
-spec fn source(middles: Middles, first: Int, link: Link) -> Link {
+// The unsplit edge that a link is part of. For a link from a waypoint to itself, it's that
+// waypoint's.
+spec fn source(waypoints: Waypoints, first: Int, link: Link) -> Link {
   decreases max(max(link.0, link.1) - first + 1, 0)
 
   newest = max(link.0, link.1)
-  if newest < first { return ordered(link) }
+  if newest < first { return edge_key(link) }
   parent =
-    middles.entry_list().first_where(entry => entry.value == newest) else return ordered(link)
+    waypoints.entry_list().first_where(entry => entry.value == newest) else return edge_key(link)
   if max(parent.key.0, parent.key.1) < newest {
-    source(middles, first, parent.key)
+    source(waypoints, first, parent.key)
   } else {
-    ordered(link)
+    edge_key(link)
   }
 }
 
-spec fn belongs_to(middles: Middles, first: Int, point: Int, link: Link) -> Bool {
+spec fn belongs_to(waypoints: Waypoints, first: Int, point: Int, link: Link) -> Bool {
   is_end(point, link)
-    or (point >= first and source(middles, first, (point, point)) == source(middles, first, link))
+    or (point >= first
+      and source(waypoints, first, (point, point)) == source(waypoints, first, link))
 }
 
-proof fn pieces_have_one_source(middles: Middles, first: Int, link: Link) {
-  require are_new(middles, first)
+proof fn pieces_have_one_source(waypoints: Waypoints, first: Int, link: Link) {
+  require are_new(waypoints, first)
   decreases Int.max_value() - max(link.0, link.1)
-  claim every piece in pieces(middles, link) {
-    source(middles, first, piece) == source(middles, first, link)
-      and belongs_to(middles, first, piece.0, link)
-      and belongs_to(middles, first, piece.1, link)
+  claim every piece in pieces(waypoints, link) {
+    source(waypoints, first, piece) == source(waypoints, first, link)
+      and belongs_to(waypoints, first, piece.0, link)
+      and belongs_to(waypoints, first, piece.1, link)
   }
 
-  if middles.get(ordered(link)) is some(middle) {
-    prove source(middles, first, (middle, middle)) == source(middles, first, link)
-    prove source(middles, first, (link.0, middle)) == source(middles, first, link)
-    prove source(middles, first, (middle, link.1)) == source(middles, first, link)
-    pieces_have_one_source(middles, first, (link.0, middle))
-    pieces_have_one_source(middles, first, (middle, link.1))
+  if waypoints.get(edge_key(link)) is some(waypoint) {
+    prove source(waypoints, first, (waypoint, waypoint)) == source(waypoints, first, link)
+    prove source(waypoints, first, (link.0, waypoint)) == source(waypoints, first, link)
+    prove source(waypoints, first, (waypoint, link.1)) == source(waypoints, first, link)
+    pieces_have_one_source(waypoints, first, (link.0, waypoint))
+    pieces_have_one_source(waypoints, first, (waypoint, link.1))
   }
 }

@@ -2,18 +2,18 @@
 
 import ../borders { Borders, Ring }
 import ../warp { Stage }
-import ./links { Link, Middles, are_distinct, are_new, links, pieces, renumbered, split_path }
+import ./links { Link, Waypoints, are_distinct, are_new, links, pieces, renumbered, split_path }
 
 // A round redraws the rings, and then takes steps that move their points.
 pub data Round { before: Borders, redrawing: Redrawing, after: Borders }
 
 // The points that are still in use get new numbers, and then some edges are split.
-pub data Redrawing { numbers: List<Int?>, middles: Middles, first_middle: Int }
+pub data Redrawing { numbers: List<Int?>, waypoints: Waypoints, first_waypoint: Int }
 
 // It gives no two points the same index.
 pub spec fn is_one_to_one(redrawing: Redrawing) -> Bool {
-  are_distinct(redrawing.numbers, redrawing.first_middle)
-    and are_new(redrawing.middles, redrawing.first_middle)
+  are_distinct(redrawing.numbers, redrawing.first_waypoint)
+    and are_new(redrawing.waypoints, redrawing.first_waypoint)
 }
 
 pub spec fn is_numbered(numbers: [Int?], path: [Link]) -> Bool {
@@ -28,7 +28,7 @@ pub spec fn renumbered_link(numbers: [Int?], link: Link) -> Link {
 
 // The links that a redrawing turns a path into.
 pub spec fn redrawn(redrawing: Redrawing, path: [Link]) -> [Link] {
-  path.flat_map(link => pieces(redrawing.middles, renumbered_link(redrawing.numbers, link)))
+  path.flat_map(link => pieces(redrawing.waypoints, renumbered_link(redrawing.numbers, link)))
 }
 
 pub spec fn is_same_but_for_corners(before: Ring, after: Ring) -> Bool {
@@ -73,7 +73,7 @@ pub proof fn redrawing_has_two_parts(redrawing: Redrawing, ring: Ring, renamed: 
   require renamed.corners == ring.corners.map(corner => renumbered(redrawing.numbers, corner))
   require every corner in ring.corners { renumbered(redrawing.numbers, corner) >= 0 }
   claim is_numbered(redrawing.numbers, links(ring))
-  claim split_path(redrawing.middles, links(renamed)) == redrawn(redrawing, links(ring))
+  claim split_path(redrawing.waypoints, links(renamed)) == redrawn(redrawing, links(ring))
 
   prove links(renamed) == links(ring).map(link => renumbered_link(redrawing.numbers, link))
 }

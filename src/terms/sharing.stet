@@ -2,7 +2,7 @@
 
 import ../borders { Borders }
 import ../warp { Stage }
-import ./links { Link, Middles, backward, links, pieces }
+import ./links { Link, Waypoints, backward, links, pieces }
 import ./rounds {
   Redrawing, course, courses, is_same_but_for_corners, leads_to, redrawn, renumbered_link,
 }
@@ -58,14 +58,14 @@ proof fn redrawing_is_symmetric(redrawing: Redrawing, path: [Link]) {
     rest = path[..path.size - 1]
     link = renumbered_link(redrawing.numbers, last)
     redrawing_is_symmetric(redrawing, rest)
-    pieces_are_symmetric(redrawing.middles, link)
+    pieces_are_symmetric(redrawing.waypoints, link)
     prove backward(path) == [(last.1, last.0)] + backward(rest)
-    prove redrawn(redrawing, path) == redrawn(redrawing, rest) + pieces(redrawing.middles, link)
+    prove redrawn(redrawing, path) == redrawn(redrawing, rest) + pieces(redrawing.waypoints, link)
     prove redrawn(redrawing, backward(path))
-      == pieces(redrawing.middles, (link.1, link.0)) + redrawn(redrawing, backward(rest))
+      == pieces(redrawing.waypoints, (link.1, link.0)) + redrawn(redrawing, backward(rest))
   }
 }
 
-proof fn pieces_are_symmetric(middles: Middles, link: Link) {
-  claim pieces(middles, (link.1, link.0)) == backward(pieces(middles, link))
+proof fn pieces_are_symmetric(waypoints: Waypoints, link: Link) {
+  claim pieces(waypoints, (link.1, link.0)) == backward(pieces(waypoints, link))
 }
