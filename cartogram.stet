@@ -170,13 +170,13 @@ pub fn resize(regions: [Region], frame: Frame, options: Options = Options {}) ->
   claim if succeeds {
     stages = stages_of(result.warp)
     leads_to(joined(regions, frame, options), stages, final_borders(result.warp))
-      and every stage in stages { moves_safely(stage, Grid(frame).corner) }
+      and every stage in stages { moves_safely(stage, Grid(frame).far_corner) }
   }
 
   // Nothing leaves the frame, and what was on one of its sides still is.
   claim if succeeds {
     (start, finish) = (joined(regions, frame, options), final_borders(result.warp))
-    keeps_to_frame(start, stages_of(result.warp), finish, Grid(frame).corner)
+    keeps_to_frame(start, stages_of(result.warp), finish, Grid(frame).far_corner)
   }
 
   // The warp carries just the points of the frame that was given, there or back.
@@ -200,12 +200,12 @@ pub fn resize(regions: [Region], frame: Frame, options: Options = Options {}) ->
   goals = Goals {
     targets: target_areas(regions, originals),
     originals,
-    frame_area: F64(grid.corner.x) * F64(grid.corner.y),
+    frame_area: F64(grid.far_corner.x) * F64(grid.far_corner.y),
     tolerance: options.tolerance,
   }
 
   limits = solver.Limits {
-    corner: grid.corner,
+    far_corner: grid.far_corner,
     longest_edge: grid.longer_side() / F64(options.detail),
     max_steps: options.max_steps,
   }
@@ -215,7 +215,7 @@ pub fn resize(regions: [Region], frame: Frame, options: Options = Options {}) ->
   if not progress.borders.is_right_way_round() { panic("no step turns a ring inside out") }
   if not is_free_of_crossings(progress.borders) { panic("no step makes borders cross") }
   proof no_new_neighbors_appear(start, progress.stages, progress.borders)
-  proof the_frame_is_kept(start, progress.stages, progress.borders, grid.corner)
+  proof the_frame_is_kept(start, progress.stages, progress.borders, grid.far_corner)
   proof shared_borders_are_kept(start, progress.stages, progress.borders)
 
   areas = progress.borders.areas()

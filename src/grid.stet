@@ -12,9 +12,9 @@ pub data GridPoint { x: Coordinate, y: Coordinate }
 
 pub const farthest = GridPoint { x: 1 << grid_bits, y: 1 << grid_bits }
 
-// Covers a frame, from (0, 0) to `corner`. A cell's size is a power of two and the origin is a
+// Covers a frame, from (0, 0) to `far_corner`. A cell's size is a power of two and the origin is a
 // multiple of it, so every grid point is exactly a Point, and what holds here holds for the caller.
-pub type Grid { origin: Point, pub readonly cell: F64, pub readonly corner: GridPoint }
+pub type Grid { origin: Point, pub readonly cell: F64, pub readonly far_corner: GridPoint }
 
 pub fn Grid.new(frame: Frame) -> Grid fails Problem {
   width = frame.max.x - frame.min.x
@@ -31,8 +31,8 @@ pub fn Grid.new(frame: Frame) -> Grid fails Problem {
   origin = Point { x: -round_down(-frame.min.x, cell), y: -round_down(-frame.min.y, cell) }
   columns = ((round_down(frame.max.x, cell) - origin.x) / cell).to_int(1, 1 << grid_bits)
   rows = ((round_down(frame.max.y, cell) - origin.y) / cell).to_int(1, 1 << grid_bits)
-  corner = GridPoint { x: columns else fail :bad_frame, y: rows else fail :bad_frame }
-  Grid { origin, cell, corner }
+  far_corner = GridPoint { x: columns else fail :bad_frame, y: rows else fail :bad_frame }
+  Grid { origin, cell, far_corner }
 }
 
 // Returns the largest multiple of `cell` that isn't above `at`.
@@ -45,8 +45,8 @@ fn round_down(at: F64, cell: F64) -> F64 {
 // Returns the nearest grid point to a point of the frame.
 pub fn Grid.nearest(self, point: Point) -> GridPoint {
   GridPoint {
-    x: ((point.x - @origin.x) / @cell).round().to_int_clamped(0, @corner.x),
-    y: ((point.y - @origin.y) / @cell).round().to_int_clamped(0, @corner.y),
+    x: ((point.x - @origin.x) / @cell).round().to_int_clamped(0, @far_corner.x),
+    y: ((point.y - @origin.y) / @cell).round().to_int_clamped(0, @far_corner.y),
   }
 }
 
@@ -55,7 +55,7 @@ pub fn Grid.point(self, at: GridPoint) -> Point {
 }
 
 // Returns the length of the frame's longer side, in cells.
-pub fn Grid.longer_side(self) -> F64 { F64(max(@corner.x, @corner.y)) }
+pub fn Grid.longer_side(self) -> F64 { F64(max(@far_corner.x, @far_corner.y)) }
 
 // Converts an area in cells to the caller's units.
 pub fn Grid.area(self, cells: F64) -> F64 { cells * (@cell * @cell) }

@@ -19,8 +19,8 @@ test "whole numbers are on the grid" (x: u8, y: u8) {
 test "every grid point is a distinct point of the frame" (at: GridPoint) {
   bounds = each(frame(-0.1, 0.3, 0.7, 0.9), frame(5e6, -4e6, 5000000.1, -3999999.9))
   grid = Grid(bounds)
-  inside = GridPoint { x: at.x % (grid.corner.x + 1), y: at.y % (grid.corner.y + 1) }
-  for point in [inside, grid.corner] {
+  inside = GridPoint { x: at.x % (grid.far_corner.x + 1), y: at.y % (grid.far_corner.y + 1) }
+  for point in [inside, grid.far_corner] {
     expect bounds.has(grid.point(point))
     expect grid.nearest(grid.point(point)) == point
   }
@@ -35,13 +35,15 @@ test "a frame without a usable area is refused" {
 
 test "any frame is either refused or holds its grid" (bounds: Frame) {
   grid = Grid(bounds) catch _ { return }
-  expect bounds.has(grid.point(grid.corner)) and bounds.has(grid.point(GridPoint { x: 0, y: 0 }))
+  expect bounds.has(grid.point(grid.far_corner))
+    and bounds.has(grid.point(GridPoint { x: 0, y: 0 }))
 }
 
 test "a side that's a hair short of zero isn't rounded out to it" {
   bounds = frame(-1e84, 1e-252, -1e-252, 1e84)
   grid = Grid(bounds)
-  expect bounds.has(grid.point(grid.corner)) and bounds.has(grid.point(GridPoint { x: 0, y: 0 }))
+  expect bounds.has(grid.point(grid.far_corner))
+    and bounds.has(grid.point(GridPoint { x: 0, y: 0 }))
 }
 
 test "a frame holds its grid, whatever the sizes of its sides' coordinates" {
@@ -51,7 +53,7 @@ test "a frame holds its grid, whatever the sizes of its sides' coordinates" {
     for high in places.filter(it => it > low and it - low >= 1e-100) {
       bounds = frame(low, low, high, high)
       grid = Grid(bounds)
-      expect bounds.has(grid.point(grid.corner))
+      expect bounds.has(grid.point(grid.far_corner))
       expect bounds.has(grid.point(GridPoint { x: 0, y: 0 }))
     }
   }

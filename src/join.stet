@@ -11,7 +11,7 @@ import ./terms/frame { is_in_frame }
 
 // Joins the regions wherever they're within `reach` of each other, which is measured in cells.
 pub fn join(regions: [Region], frame: Frame, grid: Grid, reach: F64) -> Borders fails Problem {
-  claim if succeeds { is_in_frame(result.points, grid.corner) }
+  claim if succeeds { is_in_frame(result.points, grid.far_corner) }
   claim succeeds
     or fails :outside_frame(_, _)
     or fails :tangled(_, _)
@@ -20,8 +20,8 @@ pub fn join(regions: [Region], frame: Frame, grid: Grid, reach: F64) -> Borders 
 
   given = as_given(regions, frame, grid)
   survey = Survey(given, max(reach, least_reach))
-  var (borders, sources) = snap(given, grid.corner, survey.reach)
-  mend(edit borders, sources, survey, grid.corner) catch clash {
+  var (borders, sources) = snap(given, grid.far_corner, survey.reach)
+  mend(edit borders, sources, survey, grid.far_corner) catch clash {
     near = grid.point(clash.near)
     first = regions[min(clash.one, clash.other)].name
     if clash.one == clash.other { fail :tangled(first, near) }
@@ -37,7 +37,11 @@ pub fn join(regions: [Region], frame: Frame, grid: Grid, reach: F64) -> Borders 
 
 // Returns the regions' rings on the grid, each with points of its own.
 fn as_given(regions: [Region], frame: Frame, grid: Grid) -> Borders fails Problem {
-  claim if succeeds { is_in_frame(result.points, grid.corner) } else { fails :outside_frame(_, _) }
+  claim if succeeds {
+    is_in_frame(result.points, grid.far_corner)
+  } else {
+    fails :outside_frame(_, _)
+  }
 
   var borders = Borders { points: [], rings: [], region_count: regions.size }
   for index, region in regions {

@@ -42,5 +42,5 @@ test "borders are laid quickly, however many triangles are in their way" {
 
   grid = Grid(page)
   borders = join(regions, page, grid, 1000.0)
-  expect_tiling(triangulate(borders, grid.corner), grid.corner)
+  expect_tiling(triangulate(borders, grid.far_corner), grid.far_corner)
 }

@@ -17,20 +17,22 @@ pub type Mesh {
   exits: List<u32>,
 }
 
-// Covers the frame from (0, 0) to `corner`. The points have to be distinct and keep their indexes.
-pub fn Mesh.new(points: [GridPoint], corner: GridPoint) -> Mesh {
+// Covers the frame from (0, 0) to `far_corner`. The points have to be distinct and keep their
+// indexes.
+pub fn Mesh.new(points: [GridPoint], far_corner: GridPoint) -> Mesh {
   claim points.is_prefix_of(result.points)
 
   var all = copy points
-  frame = [
+  frame_corners = [
     GridPoint { x: 0, y: 0 },
-    GridPoint { x: corner.x, y: 0 },
-    corner,
-    GridPoint { x: 0, y: corner.y },
+    GridPoint { x: far_corner.x, y: 0 },
+    far_corner,
+    GridPoint { x: 0, y: far_corner.y },
   ]
 
-  for point in frame { all.push_unique(point) }
-  [a, b, c, d] = frame.filter_map(point => all.find(point)) else panic("they were just added")
+  for point in frame_corners { all.push_unique(point) }
+  [a, b, c, d] =
+    frame_corners.filter_map(point => all.find(point)) else panic("they were just added")
 
   var mesh = Mesh { exits: List.filled(all.size, u32(0)), points: all, sides: [] }
   (lower, upper) = (mesh.new_triangle(), mesh.new_triangle())
@@ -39,7 +41,7 @@ pub fn Mesh.new(points: [GridPoint], corner: GridPoint) -> Mesh {
 
   var near = lower
   for point in insertion_order(points) {
-    if frame.has(points[point]) { continue }
+    if frame_corners.has(points[point]) { continue }
     near = mesh.locate(points[point], near, mesh.points)
     mesh.insert(point, near)
   }
@@ -157,8 +159,8 @@ fn Mesh.insert_on_edge(edit self, point: Int, side: Int) {
   var outer: List<Int> = [previous(start), next(end)]
   if twin is some(other) {
     (other_start, other_end) = @halve_triangle(other, point)
-    @link(start, other_end)
-    @link(end, other_start)
+    @make_twins(start, other_end)
+    @make_twins(end, other_start)
     outer.extend([previous(other_start), next(other_end)])
   }
 
@@ -219,7 +221,7 @@ fn Mesh.write_side(edit self, at: Int, side: Side) {
   if side.twin is some(twin) { @sides[twin].twin = u32(at) }
 }
 
-fn Mesh.link(edit self, side: Int, twin: Int) {
+fn Mesh.make_twins(edit self, side: Int, twin: Int) {
   @sides[side].twin = u32(twin)
   @sides[twin].twin = u32(side)
 }

@@ -1,14 +1,14 @@
 // So few places make for many points in a line, on a circle or on the frame.
 type Place = Int where 0 <= it <= 8
 
-const far_corner = GridPoint { x: 8, y: 8 }
+const last_place = GridPoint { x: 8, y: 8 }
 
 fn distinct(places: [(Place, Place)]) -> List<GridPoint> {
   Set.of(places.map(((x, y)) => GridPoint { x, y })).keys()
 }
 
 // Expects counterclockwise triangles that use every point, fit together and fill the frame.
-pub fn expect_tiling(mesh: Mesh, corner: GridPoint) {
+pub fn expect_tiling(mesh: Mesh, far_corner: GridPoint) {
   var twice_area: i128 = 0, used = Set<Int>()
   for side in 0..mesh.side_count() {
     used.add(mesh.from(side))
@@ -21,19 +21,19 @@ pub fn expect_tiling(mesh: Mesh, corner: GridPoint) {
       expect mesh.is_border(twin) == mesh.is_border(side)
     } else {
       (a, b) = (mesh.points[mesh.from(side)], mesh.points[mesh.to(side)])
-      expect (a.x == b.x and a.x % corner.x == 0) or (a.y == b.y and a.y % corner.y == 0)
+      expect (a.x == b.x and a.x % far_corner.x == 0) or (a.y == b.y and a.y % far_corner.y == 0)
     }
   }
 
-  expect twice_area == i128(2) * corner.x * corner.y
+  expect twice_area == i128(2) * far_corner.x * far_corner.y
   expect used.size == mesh.points.size
 }
 
 test "any points give a Delaunay tiling of the frame" (places: List<(Place, Place)>) {
   points = distinct(places)
-  mesh = Mesh(points, far_corner)
+  mesh = Mesh(points, last_place)
   expect mesh.points[..points.size] == points
-  expect_tiling(mesh, far_corner)
+  expect_tiling(mesh, last_place)
 
   for triangle in 0..mesh.triangle_count() {
     [i, j, k] = mesh.corners(triangle)
@@ -47,7 +47,7 @@ test "a walk finds the triangle that holds a point" (
   x: Place,
   y: Place,
 ) {
-  mesh = Mesh(distinct(places), far_corner)
+  mesh = Mesh(distinct(places), last_place)
   point = GridPoint { x, y }
   first = 3 * mesh.locate(point, 0, mesh.points)
   for side in first..first + 3 { expect mesh.turn_to(side, point) >= 0 }
@@ -70,7 +70,7 @@ test "a border is added unless it crosses another" (
   ends: List<(u8, u8)>,
 ) {
   points = distinct(places + [(1, 2), (7, 5)])
-  var mesh = Mesh(points, far_corner), added = List<(Int, Int)>()
+  var mesh = Mesh(points, last_place), added = List<(Int, Int)>()
   for (i, j) in ends {
     (from, to) = (Int(i) % points.size, Int(j) % points.size)
     (a, b) = (points[from], points[to])
@@ -85,14 +85,14 @@ test "a border is added unless it crosses another" (
   }
 
   mesh.restore_delaunay(List.filled_by(mesh.side_count(), side => side))
-  expect_tiling(mesh, far_corner)
+  expect_tiling(mesh, last_place)
   for (from, to) in added { expect mesh.is_border(mesh.side_along(from, to)) }
 }
 
 test "a border survives when all the triangles beside it are in the way of another" {
   places = [(1, 50), (99, 50), (50, 52), (50, 60), (49, 49), (51, 49), (30, 55), (70, 55)]
-  corner = GridPoint { x: 100, y: 100 }
-  var mesh = Mesh(places.map(((x, y)) => GridPoint { x, y }), corner)
+  far_corner = GridPoint { x: 100, y: 100 }
+  var mesh = Mesh(places.map(((x, y)) => GridPoint { x, y }), far_corner)
   for (from, to) in [(3, 4), (3, 5), (2, 3)] { mesh.add_border(from, to) }
 
   // This leaves the edges from 3 to 4 and 5, but frees them to be crossed.
@@ -104,6 +104,6 @@ test "a border survives when all the triangles beside it are in the way of anoth
   expect every side in 0..mesh.side_count() { mesh.from(side) != 2 or crossed.has(side / 3) }
 
   mesh.add_border(0, 1)
-  expect_tiling(mesh, corner)
+  expect_tiling(mesh, far_corner)
   expect mesh.is_border(mesh.side_along(2, 3)) and mesh.is_border(mesh.side_along(0, 1))
 }

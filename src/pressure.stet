@@ -35,7 +35,7 @@ const thin_aspect = 32.0
 const thin_widths = 4.0
 
 // Returns the mesh as a sheet that resists stretching evenly, and slides along the frame.
-pub fn rubber_sheet(mesh: Mesh, borders: Borders, spacings: [F64], corner: GridPoint) -> Net {
+pub fn rubber_sheet(mesh: Mesh, borders: Borders, spacings: [F64], far_corner: GridPoint) -> Net {
   thicknesses = sheet_thicknesses(mesh, spacings, thin_scales(borders))
   var springs = List<Spring>()
   for side in 0..mesh.side_count() {
@@ -48,7 +48,8 @@ pub fn rubber_sheet(mesh: Mesh, borders: Borders, spacings: [F64], corner: GridP
     springs.push(Spring { a: mesh.from(side), b: mesh.to(side), stiffness })
   }
 
-  freedoms = mesh.points.map(point => vec2(freedom(point.x, corner.x), freedom(point.y, corner.y)))
+  freedoms =
+    mesh.points.map(point => vec2(freedom(point.x, far_corner.x), freedom(point.y, far_corner.y)))
   Net(springs, freedoms)
 }
 

@@ -10,12 +10,12 @@ import /test/helpers/sketch { page, region }
 fn growth(regions: [Region], shares: [F64]) -> List<F64> {
   grid = Grid(page)
   var borders = join(regions, page, grid, 1000.0)
-  var mesh = triangulate(borders, grid.corner)
+  var mesh = triangulate(borders, grid.far_corner)
   (spacings, _) = refine(edit mesh, edit borders, 1.0 / grid.cell)
 
   before = borders.areas()
   wanted = List.filled_by(before.size, i => before[i] * shares[i])
-  moves = push(rubber_sheet(mesh, borders, spacings, grid.corner), borders, wanted)
+  moves = push(rubber_sheet(mesh, borders, spacings, grid.far_corner), borders, wanted)
   for i, edit point in borders.points { point = point.moved(moves[i]) else panic("it's small") }
 
   after = borders.areas()
@@ -52,10 +52,11 @@ test "a thin region shrinks evenly, however its points are spaced" (seed: Int) {
   grid = Grid(page)
   strip = Region { name: "strip", polygons: [Polygon { outline }], value: 1.0 }
   var borders = join([strip], page, grid, 1000.0)
-  var mesh = triangulate(borders, grid.corner)
+  var mesh = triangulate(borders, grid.far_corner)
   (spacings, _) = refine(edit mesh, edit borders, 0.3 / grid.cell)
-  moves =
-    push(rubber_sheet(mesh, borders, spacings, grid.corner), borders, [-0.1 * borders.areas()[0]])
+  moves = push(rubber_sheet(mesh, borders, spacings, grid.far_corner), borders, [
+    -0.1 * borders.areas()[0],
+  ])
 
   moved = List.filled_by(moves.size, i => mesh.points[i].moved(moves[i]) else panic("it's small"))
   for triangle in 0..mesh.triangle_count() {

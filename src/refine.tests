@@ -10,9 +10,9 @@ import /test/helpers/sketch { page, region }
 fn refined(regions: [Region]) -> (Mesh, List<List<Point>>) {
   grid = Grid(page)
   var borders = join(regions, page, grid, 1000.0)
-  var mesh = triangulate(borders, grid.corner)
+  var mesh = triangulate(borders, grid.far_corner)
   _ = refine(edit mesh, edit borders, 1.0 / grid.cell)
-  expect_tiling(mesh, grid.corner)
+  expect_tiling(mesh, grid.far_corner)
 
   _ = borders.drop_unused_points()
   expect borders.points.size == Set.of(borders.rings.flat_map(ring => ring.corners)).size
@@ -67,7 +67,7 @@ fn points_per_slice(outline: fn(F64, F64) -> List<Point>) -> Int {
 
   grid = Grid(page)
   var borders = join(slices, page, grid, 1000.0)
-  var mesh = triangulate(borders, grid.corner)
+  var mesh = triangulate(borders, grid.far_corner)
   _ = refine(edit mesh, edit borders, grid.longer_side() / 64.0)
   mesh.points.size / count
 }

@@ -25,7 +25,7 @@ const max_strain = 2
 // It has stalled if no step is safe and lowers the total error.
 pub type Ending = within_tolerance | out_of_steps | stalled
 
-pub data Limits { corner: GridPoint, longest_edge: F64, max_steps: Size }
+pub data Limits { far_corner: GridPoint, longest_edge: F64, max_steps: Size }
 
 pub data Progress {
   borders: Borders,
@@ -47,7 +47,7 @@ pub spec fn is_history(errors: [F64], borders: Borders, goals: Goals) -> Bool {
 pub fn solve(take borders: Borders, goals: Goals, limits: Limits) -> (Progress, Ending) {
   claim is_history(result.0.errors, result.0.borders, goals)
   claim leads_to(borders, result.0.stages, result.0.borders)
-  claim every stage in result.0.stages { moves_safely(stage, limits.corner) }
+  claim every stage in result.0.stages { moves_safely(stage, limits.far_corner) }
   claim result.0.errors.size <= limits.max_steps + 1
   claim identical(result.0.errors[0], total_error(borders.areas(), goals.targets))
   claim if result.1 == :out_of_steps { result.0.errors.size == limits.max_steps + 1 }
@@ -79,25 +79,25 @@ fn Progress.run_round(edit self, goals: Goals, limits: Limits) -> Bool {
     @stages.last() is some(stage)
       and identical(@stages, old @stages + [stage])
       and is_round(old @borders, stage, @borders)
-      and moves_safely(stage, limits.corner)
+      and moves_safely(stage, limits.far_corner)
   }
 
   var borders = copy @borders
   (mesh, spacings, redrawing) = remesh(edit borders, limits)
-  sheet = rubber_sheet(mesh, borders, spacings, limits.corner)
-  rules = Rules { mesh, corner: limits.corner, targets: goals.targets }
+  sheet = rubber_sheet(mesh, borders, spacings, limits.far_corner)
+  rules = Rules { mesh, far_corner: limits.far_corner, targets: goals.targets }
   errors_before = @errors.size
   spec rings = borders.rings
   loop {
     invariant borders.rings == rings
-      and is_on_same_sides(mesh.points, borders.points, limits.corner)
+      and is_on_same_sides(mesh.points, borders.points, limits.far_corner)
     invariant errors_before <= @errors.size <= limits.max_steps
     invariant if @errors.size == errors_before {
       identical(@errors, old @errors)
     } else {
       is_history(@errors, borders, goals)
         and is_unfolded(mesh, borders.points)
-        and is_in_frame(borders.points, limits.corner)
+        and is_in_frame(borders.points, limits.far_corner)
     }
 
     moves = push(sheet, borders, goals.wanted_growth(borders.areas()))
@@ -127,7 +127,10 @@ fn remesh(edit borders: Borders, limits: Limits) -> (Mesh, List<F64>, ProofOnly<
 
   numbers = borders.drop_unused_points()
   spec renamed = borders.rings
-  var mesh = triangulate(borders, limits.corner) catch _ { panic("no step makes borders cross") }
+  var mesh = triangulate(borders, limits.far_corner) catch _ {
+    panic("no step makes borders cross")
+  }
+
   spec first_waypoint = mesh.points.size
   (spacings, waypoints) = refine(edit mesh, edit borders, limits.longest_edge)
   spec redrawing = Redrawing { numbers, waypoints, first_waypoint }

@@ -70,9 +70,9 @@ fn shores(seed: Int) -> List<Region> {
 test "the work of factoring a map's sheet depends on its size, and not its shape" (seed: Int) {
   grid = Grid(page)
   var borders = join(shores(seed), page, grid, 1000.0)
-  var mesh = triangulate(borders, grid.corner)
+  var mesh = triangulate(borders, grid.far_corner)
   (spacings, _) = refine(edit mesh, edit borders, 1.0 / grid.cell)
-  starts = rubber_sheet(mesh, borders, spacings, grid.corner).starts
+  starts = rubber_sheet(mesh, borders, spacings, grid.far_corner).starts
 
   count = mesh.points.size
   work = List.filled_by(count, column => (starts[column + 1] - starts[column]).pow(2)).sum()

@@ -20,7 +20,7 @@ const max_squash = 7
 pub data Step { borders: Borders, error: F64, cuts: Int }
 
 // What every step on one mesh is judged by.
-pub data Rules { mesh: read Mesh, corner: GridPoint, targets: [F64] }
+pub data Rules { mesh: read Mesh, far_corner: GridPoint, targets: [F64] }
 
 // If no triangle turns over and the frame's points stay on their sides, the triangles still cover
 // the frame exactly once. So no borders cross, and nothing touches that didn't before.
@@ -28,12 +28,16 @@ pub spec fn is_unfolded(mesh: Mesh, points: [GridPoint]) -> Bool {
   every triangle in 0..mesh.triangle_count() { mesh.twice_area(triangle, points) > 0 }
 }
 
-pub spec fn is_on_same_sides(before: [GridPoint], after: [GridPoint], corner: GridPoint) -> Bool {
+pub spec fn is_on_same_sides(
+  before: [GridPoint],
+  after: [GridPoint],
+  far_corner: GridPoint,
+) -> Bool {
   after.size == before.size and every i, point in before {
     (after[i].x == 0) == (point.x == 0)
       and (after[i].y == 0) == (point.y == 0)
-      and (after[i].x == corner.x) == (point.x == corner.x)
-      and (after[i].y == corner.y) == (point.y == corner.y)
+      and (after[i].x == far_corner.x) == (point.x == far_corner.x)
+      and (after[i].y == far_corner.y) == (point.y == far_corner.y)
   }
 }
 
@@ -44,8 +48,8 @@ pub fn take_step(rules: Rules, borders: Borders, moves: [Vector], error: F64) ->
   claim if result is some(step) {
     step.borders.rings == borders.rings
       and is_unfolded(rules.mesh, step.borders.points)
-      and is_on_same_sides(borders.points, step.borders.points, rules.corner)
-      and is_in_frame(step.borders.points, rules.corner)
+      and is_on_same_sides(borders.points, step.borders.points, rules.far_corner)
+      and is_in_frame(step.borders.points, rules.far_corner)
   }
 
   claim if result is some(step) {
@@ -56,7 +60,7 @@ pub fn take_step(rules: Rules, borders: Borders, moves: [Vector], error: F64) ->
 
   for cuts in 0..=max_cuts {
     points = move_all(borders.points, moves, cut_share.powi(cuts)) else continue
-    if not keeps_frame(borders.points, points, rules.corner) { continue }
+    if not keeps_frame(borders.points, points, rules.far_corner) { continue }
     if not keeps_triangles(rules.mesh, borders.points, points) { continue }
 
     moved = Borders { ..borders, points }
@@ -75,14 +79,15 @@ fn move_all(points: [GridPoint], moves: [Vector], share: F64) -> List<GridPoint>
   moved
 }
 
-fn keeps_frame(before: [GridPoint], after: [GridPoint], corner: GridPoint) -> Bool {
+fn keeps_frame(before: [GridPoint], after: [GridPoint], far_corner: GridPoint) -> Bool {
   require after.size == before.size
   claim if result {
-    is_on_same_sides(before, after, corner) and is_in_frame(after, corner)
+    is_on_same_sides(before, after, far_corner) and is_in_frame(after, far_corner)
   }
 
   for i, point in before {
-    if not stays(point.x, after[i].x, corner.x) or not stays(point.y, after[i].y, corner.y) {
+    if not stays(point.x, after[i].x, far_corner.x)
+        or not stays(point.y, after[i].y, far_corner.y) {
       return false
     }
   }

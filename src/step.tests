@@ -20,7 +20,7 @@ fn step_corner(corner: Int, move: Vector, target: F64) -> (Int, Int)? {
   moves[corner] = move
 
   targets = [target]
-  rules = Rules { mesh, corner: far_corner, targets }
+  rules = Rules { mesh, far_corner, targets }
   step = try take_step(rules, borders, moves, total_error([50_000.0], targets))
   (step.borders.points[corner].x, step.borders.points[corner].y)
 }

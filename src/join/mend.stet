@@ -16,12 +16,12 @@ import ./snap { Sources }
 import ./survey { Clash, Survey }
 import ./uncross { uncross }
 
-pub fn mend(edit borders: Borders, sources: Sources, survey: Survey, corner: GridPoint)
+pub fn mend(edit borders: Borders, sources: Sources, survey: Survey, far_corner: GridPoint)
     fails Clash {
-  proved require is_in_frame(borders.points, corner)
-  claim is_in_frame(borders.points, corner)
+  proved require is_in_frame(borders.points, far_corner)
+  claim is_in_frame(borders.points, far_corner)
 
-  mesh = uncross(edit borders, sources, survey, corner)
+  mesh = uncross(edit borders, sources, survey, far_corner)
   is_sliver = find_slivers(mesh, borders, survey)
 
   // Both repairs are planned on this one mesh, which has the borders as they were before either.

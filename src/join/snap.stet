@@ -23,10 +23,10 @@ const tiebreak = vec2(0.0314159, 0.0141421)
 pub type Sources = Map<Link, (GridPoint, GridPoint)>
 
 // Keeps the first of each cluster of points as a corner, and snaps the borders to those.
-pub fn snap(given: Borders, frame: GridPoint, reach: F64) -> (Borders, Sources) {
-  claim if is_in_frame(given.points, frame) { is_in_frame(result.0.points, frame) }
+pub fn snap(given: Borders, far_corner: GridPoint, reach: F64) -> (Borders, Sources) {
+  claim if is_in_frame(given.points, far_corner) { is_in_frame(result.0.points, far_corner) }
 
-  (points, homes) = choose_corners(given.points, frame, reach)
+  (points, homes) = choose_corners(given.points, far_corner, reach)
   (rings, sources) = redraw(given, points, homes, reach)
   (Borders { points, rings, region_count: given.region_count }, sources)
 }
@@ -39,10 +39,10 @@ pub fn snap_finely(borders: Borders) -> List<Ring> {
 // Returns the corners, and the one that each point goes to.
 fn choose_corners(
   points: [GridPoint],
-  frame: GridPoint,
+  far_corner: GridPoint,
   reach: F64,
 ) -> (List<GridPoint>, List<Int>) {
-  claim if is_in_frame(points, frame) { is_in_frame(result.0, frame) }
+  claim if is_in_frame(points, far_corner) { is_in_frame(result.0, far_corner) }
 
   tree = PointTree(points)
   var corners = List<GridPoint>(), is_covered = List.filled(points.size, false)
@@ -51,9 +51,9 @@ fn choose_corners(
     if is_covered[index] { continue }
 
     // A point that's within reach of two of the frame's sides may be a bit farther from both.
-    corner = snap_to_frame(point, frame, reach)
+    corner = snap_to_frame(point, far_corner, reach)
     for other in tree.near(corner, corner, 1.5 * reach) {
-      place = snap_to_frame(points[other], frame, reach)
+      place = snap_to_frame(points[other], far_corner, reach)
       if place != corner and points[other].distance(corner) > reach { continue }
       if place.distance(corner) <= reach { is_covered[other] = true }
 
@@ -67,8 +67,11 @@ fn choose_corners(
   (corners, homes)
 }
 
-fn snap_to_frame(point: GridPoint, frame: GridPoint, reach: F64) -> GridPoint {
-  GridPoint { x: snap_to_ends(point.x, frame.x, reach), y: snap_to_ends(point.y, frame.y, reach) }
+fn snap_to_frame(point: GridPoint, far_corner: GridPoint, reach: F64) -> GridPoint {
+  GridPoint {
+    x: snap_to_ends(point.x, far_corner.x, reach),
+    y: snap_to_ends(point.y, far_corner.y, reach),
+  }
 }
 
 fn snap_to_ends(at: Int, end: Int, reach: F64) -> Int {

@@ -11,10 +11,14 @@ import ./survey { Clash, Survey }
 
 // Gives edges a corner where they cross, and returns a mesh that has them all. It fails if they cut
 // clearly across each other, and aren't just the sides of a sliver.
-pub fn uncross(edit borders: Borders, sources: Sources, survey: Survey, corner: GridPoint) -> Mesh
-    fails Clash {
-  proved require is_in_frame(borders.points, corner)
-  claim is_in_frame(borders.points, corner)
+pub fn uncross(
+  edit borders: Borders,
+  sources: Sources,
+  survey: Survey,
+  far_corner: GridPoint,
+) -> Mesh fails Clash {
+  proved require is_in_frame(borders.points, far_corner)
+  claim is_in_frame(borders.points, far_corner)
 
   // A pass leaves a corner within a cell of each crossing that it finds, so the next one snaps both
   // edges through a corner there. Snapping passes no edge over another, so no new crossings appear,
@@ -22,7 +26,7 @@ pub fn uncross(edit borders: Borders, sources: Sources, survey: Survey, corner: 
   // since `lay` finds only one crossing for each edge.
   loop {
     borders.rings = snap_finely(borders)
-    (mesh, crossings) = lay(borders, corner)
+    (mesh, crossings) = lay(borders, far_corner)
     if crossings.is_empty() { return mesh }
 
     var known = Set.of(borders.points)
@@ -40,7 +44,7 @@ pub fn uncross(edit borders: Borders, sources: Sources, survey: Survey, corner: 
         }
       }
 
-      if near.x > corner.x or near.y > corner.y { panic("edges cross between their ends") }
+      if near.x > far_corner.x or near.y > far_corner.y { panic("edges cross between their ends") }
       if known.add(near) { borders.points.push(near) }
     }
   }
