@@ -128,8 +128,8 @@ fn draw(provinces: [Province], map: Cartogram) -> List<Html> {
   lines = grid().map(line => carried_path(line, map.warp)).join("")
   parts.push("<path d='{lines}' fill='none' stroke='#246' stroke-opacity='0.15'/>")
 
-  course = carried_path(river(), map.warp)
-  parts.push("<path d='{course}' fill='none' stroke='#27b' stroke-width='2'/>")
+  stream = carried_path(river(), map.warp)
+  parts.push("<path d='{stream}' fill='none' stroke='#27b' stroke-width='2'/>")
 
   for province in provinces {
     town = map.warp.carry(province.town) else panic("the towns are in the frame")

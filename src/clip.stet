@@ -1,10 +1,7 @@
 // Cuts a line at the frame's sides.
 
-import big { Integer }
+import ./exact { exact, fraction_bits }
 import ./shapes { Frame, Point }
-
-// Any float's 53 digits are a whole number once they're shifted left by this many bits.
-const fraction_bits = 1126
 
 // Returns the parts of a line that are in the frame, in order. Its coordinates have to be finite.
 // A part may repeat points, and one that only touches the frame has no length.
@@ -46,11 +43,4 @@ fn upright_entry(from: Point, to: Point, frame: Frame) -> Point? {
 
   y = y_times_width.divide_to_float(width.shl(fraction_bits)) else panic("it's in the frame")
   Point { x, y }
-}
-
-// Returns a finite coordinate as a whole number. All are scaled alike.
-pub fn exact(coordinate: F64) -> Integer {
-  (fraction, exponent) = coordinate.frexp()
-  digits = fraction.ldexp(53).to_int() else panic("the coordinate is finite")
-  Integer.from_int(digits).shl(fraction_bits + exponent - 53)
 }

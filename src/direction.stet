@@ -2,7 +2,7 @@
 // to it may turn a thin ring round, or give an area to one that has none.
 
 import big { Integer }
-import ./clip { exact }
+import ./exact { exact }
 import ./shapes { Point }
 
 // Returns the sign of a ring's area, which is 1 if it runs counterclockwise. Its coordinates have

@@ -1,19 +1,19 @@
 // Chooses the order in which to solve for a net's points.
 //
-// Solving for a point removes it from the net, and links all of its neighbors to each other. The
+// Solving for a point removes it from the net, and ties all of its neighbors to each other. The
 // work grows with the square of how many there are, so the point with the fewest goes next. This is
-// the approximate minimum degree method, of Amestoy, Davis and Duff. It goes by the links alone,
+// the approximate minimum degree method, of Amestoy, Davis and Duff. It goes by the ties alone,
 // since a map's points can be crowded along any line that might be chosen to divide them.
 
-// A point is a hub if its links outnumber the square root of the net's size by this factor. Hubs
-// all end up linked to each other, so there mustn't be many.
+// A point is a hub if its ties outnumber the square root of the net's size by this factor. Hubs
+// all end up tied to each other, so there mustn't be many.
 const hub_factor = 4
 
 // What's left of the net. Removed points leave holes, and all the points on a hole's rim count as
-// linked. A hole has the index of the point whose removal made it.
+// tied. A hole has the index of the point whose removal made it.
 type Remnant {
-  // For each point, its links that no hole accounts for, and the holes whose rims it's on.
-  links: List<List<u32>>,
+  // For each point, its ties that no hole accounts for, and the holes whose rims it's on.
+  ties: List<List<u32>>,
   holes: List<List<u32>>,
   rims: List<List<u32>>,
   // The latest hole whose rim has each point, or has some of each hole's rim.
@@ -22,13 +22,13 @@ type Remnant {
   beyond: List<Int>,
 }
 
-// Returns every point once. For each point, `links` has the others that it's linked to.
-pub fn elimination_order(links: [List<Int>]) -> List<Int> {
-  // A hub's links would be looked over once for each of them, so hubs are just left until last.
-  count = links.size
-  is_hub = links.map(others => others.size > hub_factor * count.isqrt())
+// Returns every point once. For each point, `ties` has the others that it's tied to.
+pub fn elimination_order(ties: [List<Int>]) -> List<Int> {
+  // A hub's ties would be looked over once for each of them, so hubs are just left until last.
+  count = ties.size
+  is_hub = ties.map(others => others.size > hub_factor * count.isqrt())
   var net = Remnant {
-    links: links.map(others => others.filter(other => not is_hub[other]).map(other => u32(other))),
+    ties: ties.map(others => others.filter(other => not is_hub[other]).map(other => u32(other))),
     holes: List.filled(count, []),
     rims: List.filled(count, []),
     met_by: List.filled(count, -1),
@@ -37,7 +37,7 @@ pub fn elimination_order(links: [List<Int>]) -> List<Int> {
 
   var queue = Queue { degrees: List.filled(count, none) }, hubs = List<Int>()
   for point in 0..count {
-    if is_hub[point] { hubs.push(point) } else { queue.put(point, net.links[point].size) }
+    if is_hub[point] { hubs.push(point) } else { queue.put(point, net.ties[point].size) }
   }
 
   var order = List<Int>()
@@ -49,7 +49,7 @@ pub fn elimination_order(links: [List<Int>]) -> List<Int> {
       if further > 0 {
         queue.put(other, further + rim.size - 1)
       } else {
-        // Its neighbors are all linked to each other already, so it can go as well.
+        // Its neighbors are all tied to each other already, so it can go as well.
         queue.remove(other)
         order.push(other)
       }
@@ -64,7 +64,7 @@ pub fn elimination_order(links: [List<Int>]) -> List<Int> {
 
 // Makes one hole of a point and the holes beside it, and returns its rim.
 fn Remnant.remove(edit self, point: Int) -> List<u32> {
-  var rim = replace(edit @links[point], [])
+  var rim = replace(edit @ties[point], [])
   for hole in replace(edit @holes[point], []) { rim.append(replace(edit @rims[hole], [])) }
   @met_by[point] = point
   rim.retain(other => replace(edit @met_by[other], point) != point)
@@ -82,9 +82,9 @@ fn Remnant.remove(edit self, point: Int) -> List<u32> {
 // Puts a point on the latest hole's rim, and forgets whatever that makes redundant. Returns at
 // least the number of its neighbors that aren't on that rim, and zero only if there are none.
 fn Remnant.join_rim(edit self, point: Int, latest: Int) -> Int {
-  @links[point].retain(other => @met_by[other] != latest)
+  @ties[point].retain(other => @met_by[other] != latest)
   @holes[point].retain(hole => @beyond[hole] > 0)
-  further = @links[point].size + @holes[point].sum(hole => @beyond[hole])
+  further = @ties[point].size + @holes[point].sum(hole => @beyond[hole])
   @holes[point].push(u32(latest))
   further
 }

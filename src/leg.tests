@@ -9,7 +9,7 @@ fn on_grid(place: (Place, Place)) -> GridPoint {
   GridPoint { x: place.0 * unit, y: place.1 * unit }
 }
 
-test "a path through triangles that don't move keeps to its course" (
+test "a path through triangles that don't move stays where it is" (
   places: List<(Place, Place)>,
   from: (Place, Place),
   to: (Place, Place),

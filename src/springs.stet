@@ -22,20 +22,21 @@ pub type Net {
   values: List<Vector>,
 }
 
-data Link { other: Int, stiffness: F64 }
+// A spring, as seen from one of its ends.
+data Tie { other: Int, stiffness: F64 }
 
 // Each part of a point's freedom is 1 if it can move along that axis, and 0 if it's held.
 pub fn Net.new(springs: [Spring], freedoms: [Vector]) -> Net {
-  var links = List<List<Link>>.filled(freedoms.size, [])
+  var ties = List<List<Tie>>.filled(freedoms.size, [])
   for spring in springs {
-    links[spring.a].push(Link { other: spring.b, stiffness: spring.stiffness })
-    links[spring.b].push(Link { other: spring.a, stiffness: spring.stiffness })
+    ties[spring.a].push(Tie { other: spring.b, stiffness: spring.stiffness })
+    ties[spring.b].push(Tie { other: spring.a, stiffness: spring.stiffness })
   }
 
-  order = elimination_order(links.map(own => own.map(link => link.other)))
+  order = elimination_order(ties.map(own => own.map(tie => tie.other)))
   var rank = List.filled(order.size, 0)
   for position, point in order { rank[point] = position }
-  ranked = order.map(point => links[point].map(link => Link { ..link, other: rank[link.other] }))
+  ranked = order.map(point => ties[point].map(tie => Tie { ..tie, other: rank[tie.other] }))
 
   (parents, starts) = plan_columns(ranked)
   entry_count = starts[order.size]
@@ -53,13 +54,13 @@ pub fn Net.new(springs: [Spring], freedoms: [Vector]) -> Net {
 }
 
 // Returns each column's parent, which is the first row that it has, and where each column starts.
-fn plan_columns(links: [List<Link>]) -> (List<Int>, List<Int>) {
-  count = links.size
+fn plan_columns(ties: [List<Tie>]) -> (List<Int>, List<Int>) {
+  count = ties.size
   var parents = List.filled(count, count), sizes = List.filled(count, 0)
   var seen_in = List.filled(count, count)
   for row in 0..count {
-    for link in links[row] {
-      var column = link.other
+    for tie in ties[row] {
+      var column = tie.other
       while column < row and seen_in[column] != row {
         seen_in[column] = row
         sizes[column] += 1
@@ -75,19 +76,19 @@ fn plan_columns(links: [List<Link>]) -> (List<Int>, List<Int>) {
 }
 
 // Fills in L and D a row at a time.
-fn Net.factor(edit self, links: [List<Link>], parents: [Int]) {
-  count = links.size
+fn Net.factor(edit self, ties: [List<Tie>], parents: [Int]) {
+  count = ties.size
   var ends = copy @starts, seen_in = List.filled(count, count)
   var work = List.filled(count, Vector.zero()), columns = List<Int>()
   for row in 0..count {
     // The columns are stacked so that each comes off before those that depend on it.
     var diagonal = 0.0
-    for link in links[row] {
-      diagonal += link.stiffness
-      if link.other > row { continue }
-      work[link.other] -= @freedoms[row].times(@freedoms[link.other]).scale(link.stiffness)
+    for tie in ties[row] {
+      diagonal += tie.stiffness
+      if tie.other > row { continue }
+      work[tie.other] -= @freedoms[row].times(@freedoms[tie.other]).scale(tie.stiffness)
 
-      var column = link.other
+      var column = tie.other
       path_start = columns.size
       while column < row and seen_in[column] != row {
         seen_in[column] = row

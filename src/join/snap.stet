@@ -3,7 +3,7 @@
 //
 // That's as if the ground round each corner shrank to a point. So borders may come to touch, but
 // none passes over another or moves farther than the reach. And two that lie along each other take
-// the same course, whatever points they list.
+// the same path, whatever points they list.
 
 import vectors { vec2 }
 import ../borders { Borders, Ring, edge_key }
@@ -92,7 +92,7 @@ fn redraw(given: Borders, corners: [GridPoint], homes: [Int], reach: F64) -> (Li
       // The search for corners is skipped if the edge has no length, or if it has already been
       // drawn straight from one home to the other, as it usually has on a border's second side.
       is_known_straight = a == b or sources.get(edge_key(homes[from], homes[to])) == (a, b)
-      var visited = if is_known_straight { [] } else { course(tree, corners, a, b, reach) }
+      var visited = if is_known_straight { [] } else { corners_along(tree, corners, a, b, reach) }
       if a != start { visited.reverse() }
 
       for next in visited + [homes[to]] {
@@ -117,7 +117,7 @@ fn redraw(given: Borders, corners: [GridPoint], homes: [Int], reach: F64) -> (Li
 data Site { corner: Int, along: F64, aside: F64, start: F64 }
 
 // Returns the corners that the places on an edge go to, in order.
-fn course(
+fn corners_along(
   tree: PointTree,
   corners: [GridPoint],
   a: GridPoint,

@@ -4,7 +4,7 @@ import cartogram { Options, Point, Polygon, Region }
 import math { tau }
 import random { Rng }
 import ../helpers/carry { Way, carry, carry_line, only }
-import ../helpers/plain { edges, exact, holds }
+import ../helpers/plain { edges, holds, trimmed }
 import ../helpers/sketch { at, page, ring, square_frame }
 import ../maps/shards { shards }
 import ../maps/squares { outbreak }
@@ -30,7 +30,7 @@ test "a town stays in a region that's worth nothing" {
   map = cartogram.resize(regions, square_frame(0.0, 20.0))
   for town in ring("10.5,9.99999 10.5,11.00001 9.7,10.00001 11.3,10.99999") {
     for i, it in regions {
-      expect holds(map.regions[i].polygons, carry(map, town)) == holds(it.polygons, exact(town))
+      expect holds(map.regions[i].polygons, carry(map, town)) == holds(it.polygons, trimmed(town))
     }
   }
 }
@@ -44,7 +44,7 @@ fn lopsided_map(seed: Int) -> List<Region> {
   size = 0.3 * 0.0001.pow(rng.float())
   islet = [at(0.4, 0.6), at(0.4 + size, 0.6 + 0.3 * size), at(0.4 + 0.2 * size, 0.6 + size)]
   var regions: List<Region> = [
-    Region { name: "islet", polygons: [Polygon { outline: islet.map(exact) }], value: 1.0 },
+    Region { name: "islet", polygons: [Polygon { outline: islet.map(trimmed) }], value: 1.0 },
   ]
 
   spread = [1e-4, 1e-8, 1e-16, 1e-40][rng.below(4)]
@@ -66,7 +66,7 @@ fn towns(shapes: [List<Polygon>], edit rng: Rng) -> List<Point> {
     own = edges(shapes[rng.below(shapes.size)])
     place = own[rng.below(own.size)].at(if rng.chance(0.2) { 0.0 } else { rng.float() })
     (angle, away) = (tau * rng.float(), 2.0 * snap * 1e6.pow(rng.float().powi(2)))
-    town = exact(at(place.x + away * angle.cos(), place.y + away * angle.sin()))
+    town = trimmed(at(place.x + away * angle.cos(), place.y + away * angle.sin()))
     if page.has(town) and borders.all(border => border.distance(town) > snap) { found.push(town) }
   }
 

@@ -21,7 +21,7 @@ test "an edge is carried where its points are, with no detours" (
   for i in 0..6 {
     a = if i == 0 { journey.anywhere(edit rng) } else { journey.landmark(edit rng) }
     b = journey.landmark(edit rng)
-    if a != b { expect_true_course(journey, Edge { a, b }) }
+    if a != b { expect_carried_truly(journey, Edge { a, b }) }
   }
 }
 
@@ -30,11 +30,11 @@ test "where the ground is squeezed a millionfold or more, each thousandfold cost
   regions = each(pair(1e6, 1.0), speck_in_land())
   journey = Journey.of(regions, page, Options { detail: 8 }, each(Way.all))
   for edge in line_edges(ring("1,4.001 9,4.002 5,4 7,4 6,9 4.001,4.001 5,6")) {
-    expect_true_course(journey, edge)
+    expect_carried_truly(journey, edge)
   }
 }
 
-fn expect_true_course(journey: Journey, edge: Edge) {
+fn expect_carried_truly(journey: Journey, edge: Edge) {
   line = journey.line([edge.a, edge.b])
   expect line.first() == journey.carry(edge.a) and line.last() == journey.carry(edge.b)
   expect line.all(point => journey.frame.has(point))

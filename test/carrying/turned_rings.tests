@@ -4,7 +4,7 @@ import cartogram { Point, Polygon }
 import random { Rng }
 import ../helpers/carry { Way }
 import ../helpers/journey { Journey }
-import ../helpers/plain { Edge, exact, signed_area }
+import ../helpers/plain { Edge, signed_area, trimmed }
 import ../helpers/sketch { polygon }
 import ../maps/west_and_east { resized_pair }
 
@@ -41,7 +41,7 @@ fn any_sliver(journey: Journey, edit rng: Rng) -> List<Point> {
   }
 
   apex = Edge { a: base.at(rng.float()), b: journey.anywhere(edit rng) }.at(1e-15.pow(rng.float()))
-  [base.a, base.b, exact(apex)]
+  [base.a, base.b, trimmed(apex)]
 }
 
 test "each carried ring keeps its direction, or the polygon says that one didn't" (

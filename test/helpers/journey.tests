@@ -4,7 +4,7 @@ import cartogram { CarriedPolygon, Cartogram, Frame, Options, Point, Polygon, Re
 import random { Rng }
 import ../maps/sources { ValuedSource }
 import ./carry { Way, carry, carry_line, carry_polygon, only }
-import ./plain { distance, exact }
+import ./plain { distance, trimmed }
 
 // A warp in one of its directions, and each region's polygons at its start and its end.
 pub data Journey {
@@ -66,7 +66,7 @@ pub fn Journey.polygon(self, polygon: Polygon, leeway: Share = 0.0) -> CarriedPo
 }
 
 pub fn Journey.anywhere(self, edit rng: Rng) -> Point {
-  exact(Point { x: @frame.max.x * rng.float(), y: @frame.max.y * rng.float() })
+  trimmed(Point { x: @frame.max.x * rng.float(), y: @frame.max.y * rng.float() })
 }
 
 // Edges between such places often go through corners, and along borders or the frame's sides.

@@ -14,7 +14,7 @@ fn whole(x: F64) -> i128 {
 }
 
 // Drops the last bits of a point that has too many for that.
-pub fn exact(point: Point) -> Point {
+pub fn trimmed(point: Point) -> Point {
   Point { x: point.x.ldexp(50).floor().ldexp(-50), y: point.y.ldexp(50).floor().ldexp(-50) }
 }
 
@@ -149,7 +149,7 @@ pub fn itinerary(line: [Point], regions: [List<Polygon>], margin: F64 = 0.0) -> 
     shares = (crossings + [0.0, 1.0]).sorted_by(it => it)
     for i in 1..shares.size {
       if shares[i] == shares[i - 1] { continue }
-      spot = exact(edge.at((shares[i - 1] + shares[i]) / 2.0))
+      spot = trimmed(edge.at((shares[i - 1] + shares[i]) / 2.0))
       if margin > 0.0 and borders.any(border => border.distance(spot) < margin) { continue }
       passed.push(regions.find_where(polygons => holds(polygons, spot)))
     }

@@ -4,7 +4,7 @@ import cartogram { Point, Polygon, Region }
 import math { pi }
 import random { Rng }
 import /test/helpers/sketch { ring }
-import ../helpers/plain { area, distance, exact, line_edges }
+import ../helpers/plain { area, distance, line_edges, trimmed }
 
 pub const coast = "1.1,1.3 8.8,1.05 9.1,8.7 1.4,9"
 
@@ -12,7 +12,7 @@ pub const coast = "1.1,1.3 8.8,1.05 9.1,8.7 1.4,9"
 pub fn shard_corners(seed: Int, count: Size) -> List<List<Point>> {
   var rng = random.new(seed), pieces: List<List<Point>> = [ring(coast)]
   while pieces.size < count {
-    largest = pieces.find_max_by(it => area([Polygon { outline: it.map(point => exact(point)) }]))
+    largest = pieces.find_max_by(it => area([Polygon { outline: it.map(point => trimmed(point)) }]))
     piece = pieces.remove(largest else panic("there's a piece"))
     middle = Point {
       x: math.sum_of(piece, it => it.x) / F64(piece.size) + 0.1 * (rng.float() - 0.5),
@@ -48,7 +48,7 @@ pub fn shards(seed: Int, count: Size, finest: F64) -> List<Region> {
     spacing = finest * (1.0 + 3.0 * rng.float())
     outline = line_edges(corners + [corners[0]]).flat_map(edge => {
       parts = (distance(edge.a, edge.b) / spacing).ceil().to_int() else panic("it's short")
-      List.filled_by(parts, part => exact(edge.at(F64(part) / F64(parts))))
+      List.filled_by(parts, part => trimmed(edge.at(F64(part) / F64(parts))))
     })
 
     regions.push(Region { name: "r{i}", polygons: [Polygon { outline }], value: 1.0 })

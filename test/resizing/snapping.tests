@@ -3,7 +3,7 @@
 import cartogram { Frame, Options, Point, Polygon, Region }
 import math { tau }
 import random { Rng }
-import ../helpers/plain { Edge, area, contact, distance, edges, exact, has_cut, holds }
+import ../helpers/plain { Edge, area, contact, distance, edges, has_cut, holds, trimmed }
 import ../helpers/sketch { moved, page, region, ring }
 import ../maps/shards { coast, shards }
 import ../maps/sources { Source }
@@ -59,7 +59,7 @@ fn any_snap(edit rng: Rng) -> F64 {
 fn shaken(regions: [Region], frame: Frame, most: F64, edit rng: Rng) -> List<Region> {
   moved(regions, point => {
     (angle, length) = (tau * rng.float(), most * rng.float().pow(0.25))
-    exact(Point {
+    trimmed(Point {
       x: (point.x + length * angle.cos()).clamp(0.0, frame.max.x),
       y: (point.y + length * angle.sin()).clamp(0.0, frame.max.y),
     })
@@ -92,7 +92,7 @@ test "a map with no overlap, or only slivers, is joined, and no border moves far
     // These are only just farther than `snap` from some border.
     (place, angle) = (borders[rng.below(borders.size)].at(rng.float()), tau * rng.float())
     away = (1.0 + 0.5 * rng.float()) * reach + 1e-10
-    town = exact(Point { x: place.x + away * angle.cos(), y: place.y + away * angle.sin() })
+    town = trimmed(Point { x: place.x + away * angle.cos(), y: place.y + away * angle.sin() })
     if borders.any(border => border.distance(town) <= reach + 1e-10) { continue }
     for i, it in given {
       expect holds(map.regions[i].polygons, town) == holds(it.polygons, town)
