@@ -1,8 +1,9 @@
 // The regions' rings, joined up. A point that several rings share is stored once, and they refer to
 // it by its index, so however it moves, it stays shared.
 
-import ./grid { Grid, GridPoint, turn }
+import ./grid { Grid, GridPoint }
 import ./shapes { Point, Polygon }
+import ./signed_area { twice_signed_area }
 import ./terms/area { places, shoelace, twice_bounded, twice_enclosed }
 import ./terms/drawing { Loop, drawn, loops, shows }
 import ./terms/frame { keeps_places }
@@ -74,14 +75,7 @@ pub fn Ring.edges(self) -> List<(Int, Int)> {
 pub fn Ring.twice_signed_area(self, points: [GridPoint]) -> i128 {
   claim result == shoelace(places(self, points))
 
-  var total: i128 = 0
-  for i in 2..@corners.size {
-    invariant total == shoelace(places(self, points).first_items(i))
-
-    total += turn(points[@corners[0]], points[@corners[i - 1]], points[@corners[i]])
-  }
-
-  total
+  twice_signed_area(@corners, corner => points[corner])
 }
 
 // Returns the diagonal of the box around a ring that has corners.

@@ -16,6 +16,10 @@ pub data Landmark { triangle: Int, place: Int }
 // The part of a path's edge that's in one triangle. It may have no length.
 pub data Span { triangle: Int, from: GridPoint, to: GridPoint }
 
+// Where a path gets to in a triangle: one of its own points, or the side that it leaves by, with
+// the ends of the edge that does so.
+type Stop = exit(Int, GridPoint, GridPoint) | own(GridPoint)
+
 // Returns some of the triangles, sorted by where they'd be if the mesh's points were at `points`.
 pub fn landmarks(mesh: Mesh, points: [GridPoint]) -> List<Landmark> {
   var all = List.filled_by(mesh.triangle_count().ceil_div(landmark_spacing), i => {
@@ -34,17 +38,14 @@ pub fn Leg.carry(self, point: GridPoint) -> GridPoint { @carry_in(@locate(point)
 pub fn Leg.carry_path(self, path: [GridPoint]) -> List<GridPoint> {
   require not path.is_empty()
 
-  var triangle = @locate(path[0])
-  var carried: List<GridPoint> = [@carry_in(triangle, path[0])]
-  for i in 1..path.size {
-    (a, b) = (path[i - 1], path[i])
-    while @exit(triangle, a, b) is some(side) {
-      carried.push(@crossing(side, a, b, @after))
-      triangle = (@mesh.twin(side) else panic("the path is in the frame")) / 3
-    }
-
-    carried.push(@carry_in(triangle, b))
-  }
+  first = @locate(path[0])
+  var carried: List<GridPoint> = [@carry_in(first, path[0])]
+  @walk(path, first, (triangle, stop) => {
+    carried.push(match stop {
+      :exit(side, a, b) => @crossing(side, a, b, @after)
+      :own(point) => @carry_in(triangle, point)
+    })
+  })
 
   carried
 }
@@ -53,21 +54,32 @@ pub fn Leg.carry_path(self, path: [GridPoint]) -> List<GridPoint> {
 pub fn Leg.spans(self, path: [GridPoint]) -> List<Span> {
   require not path.is_empty()
 
-  var spans = List<Span>(), triangle = @locate(path[0])
+  var spans = List<Span>(), from = path[0]
+  @walk(path, @locate(from), (triangle, stop) => {
+    to = match stop {
+      :exit(side, a, b) => @crossing(side, a, b, @before)
+      :own(point) => point
+    }
+
+    spans.push(Span { triangle, from, to })
+    from = to
+  })
+
+  spans
+}
+
+// Follows a path from the triangle that it starts in, and visits each stop after its start.
+fn Leg.walk(self, path: [GridPoint], first: Int, visit: fn(Int, Stop)) {
+  var triangle = first
   for i in 1..path.size {
     (a, b) = (path[i - 1], path[i])
-    var from = a
     while @exit(triangle, a, b) is some(side) {
-      to = @crossing(side, a, b, @before)
-      spans.push(Span { triangle, from, to })
-      from = to
+      visit(triangle, :exit(side, a, b))
       triangle = (@mesh.twin(side) else panic("the path is in the frame")) / 3
     }
 
-    spans.push(Span { triangle, from, to: b })
+    visit(triangle, :own(b))
   }
-
-  spans
 }
 
 // Returns the side by which the segment from a to b leaves a triangle that it meets, or none if it

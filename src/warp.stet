@@ -3,10 +3,11 @@
 import ./borders { Borders, Ring }
 import ./clip { clip }
 import ./direction { direction }
-import ./grid { Grid, GridPoint, turn }
+import ./grid { Grid, GridPoint }
 import ./leg { Landmark, Leg, landmarks }
 import ./mesh { Mesh }
 import ./shapes { CarriedPolygon, CarryProblem, Frame, Point, Polygon, Share }
+import ./signed_area { twice_signed_area }
 import ./join/snap { least_reach }
 import ./step { is_unfolded }
 import ./straighten { straighten, straighten_where }
@@ -200,7 +201,8 @@ fn Warp.move_polygon(self, polygon: Polygon, way: Way, leeway: Share) -> Carried
 
   outline = @move_ring(polygon.outline, way, leeway)
   holes = polygon.holes.map(hole => @move_ring(hole, way, leeway))
-  doubled = twice_area(outline).abs() - holes.sum(hole => twice_area(hole).abs())
+  doubled = twice_signed_area(outline, at => at).abs()
+    - holes.sum(hole => twice_signed_area(hole, at => at).abs())
   CarriedPolygon {
     polygon: Polygon { outline: @draw(outline), holes: holes.map(hole => @draw(hole)) },
     area: @grid.area(F64(doubled) / 2.0),
@@ -212,7 +214,7 @@ fn Warp.move_polygon(self, polygon: Polygon, way: Way, leeway: Share) -> Carried
 fn has_turned(given: [Point], carried: [GridPoint]) -> Bool {
   claim result == is_turned(given, carried)
 
-  direction(given) * twice_area(carried).sign() < 0
+  direction(given) * twice_signed_area(carried, at => at).sign() < 0
 }
 
 fn check_ring(ring: [Point], frame: Frame) fails CarryProblem {
@@ -231,20 +233,6 @@ fn Warp.move_ring(self, ring: [Point], way: Way, leeway: Share) -> List<GridPoin
   if moved.size > 1 { _ = moved.pop() }
   if corners.size > 1 and corners.last() == first { moved.push(moved[0]) }
   moved
-}
-
-// The result is negative if the ring runs clockwise.
-fn twice_area(ring: [GridPoint]) -> i128 {
-  claim result == shoelace(ring)
-
-  var total: i128 = 0
-  for i in 2..ring.size {
-    invariant total == shoelace(ring.first_items(i))
-
-    total += turn(ring[0], ring[i - 1], ring[i])
-  }
-
-  total
 }
 
 fn Warp.draw(self, path: [GridPoint]) -> List<Point> { path.map(at => @grid.point(at)) }
