@@ -214,9 +214,9 @@ pub fn resize(regions: [Region], frame: Frame, options: Options = Options {}) ->
   (progress, ending) = solve(borders, goals, limits)
   if not progress.borders.is_right_way_round() { panic("no step turns a ring inside out") }
   if not is_free_of_crossings(progress.borders) { panic("no step makes borders cross") }
-  proof no_new_neighbors_appear(start, progress.stages, progress.borders)
-  proof the_frame_is_kept(start, progress.stages, progress.borders, grid.far_corner)
-  proof shared_borders_are_kept(start, progress.stages, progress.borders)
+  proof no_new_neighbors_appear(start, progress.timeline.stages, progress.borders)
+  proof the_frame_is_kept(start, progress.timeline.stages, progress.borders, grid.far_corner)
+  proof shared_borders_are_kept(start, progress.timeline.stages, progress.borders)
 
   areas = progress.borders.areas()
   polygons = progress.borders.polygons(grid)
@@ -234,7 +234,7 @@ pub fn resize(regions: [Region], frame: Frame, options: Options = Options {}) ->
     missing,
     ending,
     total_errors: progress.errors,
-    warp: warp.through(frame, grid, progress.stages, progress.first_rings, progress.borders),
+    warp: warp.through(frame, grid, progress.timeline, progress.borders),
   }
 }
 

@@ -12,6 +12,9 @@ pub data GridPoint { x: Coordinate, y: Coordinate }
 
 pub const farthest = GridPoint { x: 1 << grid_bits, y: 1 << grid_bits }
 
+// Rounding to the grid can part a point from a border that it's on by nearly this many cells.
+pub const max_rounding = 2.0
+
 // Covers a frame, from (0, 0) to `far_corner`. A cell's size is a power of two and the origin is a
 // multiple of it, so every grid point is exactly a Point, and what holds here holds for the caller.
 pub type Grid { origin: Point, pub readonly cell: F64, pub readonly far_corner: GridPoint }
@@ -53,6 +56,8 @@ pub fn Grid.nearest(self, point: Point) -> GridPoint {
 pub fn Grid.point(self, at: GridPoint) -> Point {
   Point { x: @origin.x + F64(at.x) * @cell, y: @origin.y + F64(at.y) * @cell }
 }
+
+pub fn Grid.points(self, path: [GridPoint]) -> List<Point> { path.map(at => @point(at)) }
 
 // Returns the length of the frame's longer side, in cells.
 pub fn Grid.longer_side(self) -> F64 { F64(max(@far_corner.x, @far_corner.y)) }

@@ -2,14 +2,15 @@
 // are in join/: the rings are snapped together, and what that leaves is mended or refused.
 
 import ./borders { Borders, Ring }
-import ./grid { Grid }
+import ./grid { Grid, max_rounding }
 import ./join/mend { mend }
-import ./join/snap { least_reach, snap }
+import ./join/snap { snap }
 import ./join/survey { Survey }
 import ./shapes { Frame, Problem, Region }
 import ./terms/frame { is_in_frame }
 
 // Joins the regions wherever they're within `reach` of each other, which is measured in cells.
+// Borders that only rounding parts are joined however small that is.
 pub fn join(regions: [Region], frame: Frame, grid: Grid, reach: F64) -> Borders fails Problem {
   claim if succeeds { is_in_frame(result.points, grid.far_corner) }
   claim succeeds
@@ -19,7 +20,7 @@ pub fn join(regions: [Region], frame: Frame, grid: Grid, reach: F64) -> Borders 
     or fails :no_area(_)
 
   given = as_given(regions, frame, grid)
-  survey = Survey(given, max(reach, least_reach))
+  survey = Survey(given, max(reach, max_rounding))
   var (borders, sources) = snap(given, grid.far_corner, survey.reach)
   mend(edit borders, sources, survey, grid.far_corner) catch clash {
     near = grid.point(clash.near)

@@ -3,13 +3,14 @@
 // Steps stretch the mesh, and a stretched mesh folds easily. So the work is done in rounds, each of
 // which starts with a new mesh, and with more points along any borders that have grown long.
 
-import ./borders { Borders, Ring }
+import ./borders { Borders }
 import ./grid { GridPoint }
 import ./layout { triangulate }
 import ./mesh { Mesh }
 import ./pace { Goals }
 import ./pressure { push, rubber_sheet }
 import ./refine { refine }
+import ./stage { Stage, Timeline }
 import ./step { Rules, is_on_same_sides, is_unfolded, take_step }
 import ./targets { total_error }
 import ./terms/rounds {
@@ -17,7 +18,6 @@ import ./terms/rounds {
 }
 import ./terms/frame { is_in_frame, keeps_lines, keeps_places, moves_safely }
 import ./terms/links { links }
-import ./warp { Stage }
 
 // A round ends once some triangle's area has changed by this factor.
 const max_strain = 2
@@ -31,9 +31,7 @@ pub data Progress {
   borders: Borders,
   // The total error at the start, and after each step.
   errors: List<F64>,
-  stages: List<Stage>,
-  // The rings as the first stage's mesh has them.
-  first_rings: List<Ring> = [],
+  timeline: Timeline,
 }
 
 // Each error is below the one before, and the last is that of these borders.
@@ -46,18 +44,18 @@ pub spec fn is_history(errors: [F64], borders: Borders, goals: Goals) -> Bool {
 
 pub fn solve(take borders: Borders, goals: Goals, limits: Limits) -> (Progress, Ending) {
   claim is_history(result.0.errors, result.0.borders, goals)
-  claim leads_to(borders, result.0.stages, result.0.borders)
-  claim every stage in result.0.stages { moves_safely(stage, limits.far_corner) }
+  claim leads_to(borders, result.0.timeline.stages, result.0.borders)
+  claim every stage in result.0.timeline.stages { moves_safely(stage, limits.far_corner) }
   claim result.0.errors.size <= limits.max_steps + 1
   claim identical(result.0.errors[0], total_error(borders.areas(), goals.targets))
   claim if result.1 == :out_of_steps { result.0.errors.size == limits.max_steps + 1 }
   claim (result.1 == :within_tolerance) == goals.are_met(result.0.borders.areas())
 
   error = total_error(borders.areas(), goals.targets)
-  var progress = Progress { borders, errors: [error], stages: [] }
+  var progress = Progress { borders, errors: [error], timeline: Timeline() }
   while not goals.are_met(progress.borders.areas()) {
     // All that's proved of the final borders follows from this trail of rounds.
-    invariant leads_to(old borders, progress.stages, progress.borders)
+    invariant leads_to(old borders, progress.timeline.stages, progress.borders)
 
     if progress.errors.size > limits.max_steps { return (progress, :out_of_steps) }
     if not progress.run_round(goals, limits) { return (progress, :stalled) }
@@ -72,12 +70,12 @@ fn Progress.run_round(edit self, goals: Goals, limits: Limits) -> Bool {
   claim is_history(@errors, @borders, goals) and @errors.size <= limits.max_steps + 1
   claim identical(@errors[0], (old @errors)[0])
   claim if not result {
-    identical(@borders, old @borders) and identical(@stages, old @stages)
+    identical(@borders, old @borders) and identical(@timeline.stages, old @timeline.stages)
   }
 
   claim if result {
-    @stages.last() is some(stage)
-      and identical(@stages, old @stages + [stage])
+    @timeline.stages.last() is some(stage)
+      and identical(@timeline.stages, old @timeline.stages + [stage])
       and is_round(old @borders, stage, @borders)
       and moves_safely(stage, limits.far_corner)
   }
@@ -111,8 +109,7 @@ fn Progress.run_round(edit self, goals: Goals, limits: Limits) -> Bool {
 
   if @errors.size == errors_before { return false }
   spec round = Round { before: @borders, redrawing, after: borders }
-  if @stages.is_empty() { @first_rings = borders.rings }
-  @stages.push(Stage(mesh, borders.points, proof_only(round)))
+  @timeline.add(Stage(mesh, borders.points, proof_only(round)), borders.rings)
   @borders = borders
   true
 }

@@ -1,84 +1,30 @@
-// Remembers how the whole frame moved, so that any point can be moved the same way, or back.
+// The calls that carry a point, a line or a polygon the same way that the map moved, or back.
 
-import ./borders { Borders, Ring }
+import ./borders { Borders }
 import ./clip { clip }
-import ./direction { direction }
-import ./grid { Grid, GridPoint }
-import ./leg { Landmark, Leg, landmarks }
-import ./mesh { Mesh }
+import ./grid { Grid }
+import ./polygons { move_polygon }
+import ./route { Route, Way }
 import ./shapes { CarriedPolygon, CarryProblem, Frame, Point, Polygon, Share }
-import ./signed_area { twice_signed_area }
-import ./join/snap { least_reach }
-import ./step { is_unfolded }
-import ./straighten { straighten, straighten_where }
-import ./terms/area { shoelace }
-import ./terms/carrying { is_corner, is_finite_line, is_inside, is_lighter, is_turned }
-import ./terms/rounds { Round }
-import ./zones { Chart, zones_of }
-
-// Rounding to the grid leaves kinks of up to this many cells in a path. They're straightened after
-// each stage, since along a border, each would cross more triangles in the next, and so multiply.
-const slack = 2.0
-
-// A line that's within this share of the frame's longer side of a border is on it. That's well over
-// what rounding moves it by, and is under a hair until the ground is squeezed a thousandfold.
-const border_margin = 1e-9
-
-// The first stage's borders were rounded to the grid as they were laid and split, so they may be
-// this many cells from the caller's own.
-const ground_margin = 4.0
-
-// The way there leads from the ground to the cartogram.
-type Way = there | back
-
-// One round of steps, which took the mesh's points to `moved`, and each triangle evenly with them.
-pub type Stage {
-  pub readonly mesh: Mesh,
-  pub readonly moved: List<GridPoint>,
-  landmarks: List<Landmark>,
-  moved_landmarks: List<Landmark>,
-  pub readonly round: ProofOnly<Round>,
-}
-  claim is_unfolded(@mesh, @moved)
+import ./stage { Stage, Timeline }
+import ./terms/carrying { is_corner, is_finite_line, is_inside }
+import ./zones { Zoning }
 
 pub type Warp {
   frame: Frame,
   grid: Grid,
-  stages: List<Stage>,
-  // The zone of each triangle of the first stage, and of the last.
-  ground_zones: List<u32>,
-  cartogram_zones: List<u32>,
+  timeline: Timeline,
+  cartogram: Zoning,
   finish: ProofOnly<Borders>,
 }
 
 // These aren't methods, since a Warp's methods are the caller's too.
 pub spec fn final_borders(warp: Warp) -> Borders { warp.finish }
-pub spec fn stages_of(warp: Warp) -> [Stage] { warp.stages }
+pub spec fn stages_of(warp: Warp) -> [Stage] { warp.timeline.stages }
 
-pub fn Stage.new(take mesh: Mesh, take moved: List<GridPoint>, round: ProofOnly<Round>) -> Stage {
-  proved require is_unfolded(mesh, moved)
-
-  (before, after) = (landmarks(mesh, mesh.points), landmarks(mesh, moved))
-  Stage { mesh, moved, landmarks: before, moved_landmarks: after, round }
-}
-
-fn Stage.leg(self, way: Way) -> Leg {
-  match way {
-    :there => Leg { mesh: @mesh, before: @mesh.points, after: @moved, landmarks: @landmarks }
-    :back => Leg { mesh: @mesh, before: @moved, after: @mesh.points, landmarks: @moved_landmarks }
-  }
-}
-
-pub fn through(
-  frame: Frame,
-  grid: Grid,
-  take stages: List<Stage>,
-  first_rings: [Ring],
-  finish: Borders,
-) -> Warp {
-  ground_zones = stages.first().map(stage => zones_of(stage.mesh, first_rings)) else []
-  cartogram_zones = stages.last().map(stage => zones_of(stage.mesh, finish.rings)) else []
-  Warp { frame, grid, stages, ground_zones, cartogram_zones, finish: proof_only(finish) }
+pub fn through(frame: Frame, grid: Grid, take timeline: Timeline, finish: Borders) -> Warp {
+  cartogram = timeline.cartogram(finish.rings)
+  Warp { frame, grid, timeline, cartogram, finish: proof_only(finish) }
 }
 
 // Returns where a point of the original map ended up, or none if it isn't in the frame.
@@ -131,7 +77,7 @@ pub fn Warp.carry_polygon(self, polygon: Polygon, leeway: Share = 0.0) -> Carrie
   claim if fails :outside_frame(at) { is_corner(at, polygon) and not @frame.has(at) }
   claim if succeeds { result.polygon.holes.size == polygon.holes.size }
 
-  @move_polygon(polygon, :there, leeway)
+  move_polygon(@route(:there), @frame, polygon, leeway)
 }
 
 // Returns where a polygon on the cartogram came from, and its area on the ground.
@@ -141,25 +87,12 @@ pub fn Warp.carry_polygon_back(self, polygon: Polygon, leeway: Share = 0.0) -> C
   claim if fails :outside_frame(at) { is_corner(at, polygon) and not @frame.has(at) }
   claim if succeeds { result.polygon.holes.size == polygon.holes.size }
 
-  @move_polygon(polygon, :back, leeway)
+  move_polygon(@route(:back), @frame, polygon, leeway)
 }
 
 fn Warp.move_point(self, point: Point, way: Way) -> Point? {
   if not @frame.has(point) { return none }
-  start = @grid.nearest(point)
-  var at = start
-  for index in 0..@stages.size { at = @leg(index, way).carry(at) }
-  @grid.point(@keep_in_zone(start, at, way))
-}
-
-// Where the ground is squeezed, rounding can take a point across a border. This puts it back.
-fn Warp.keep_in_zone(self, start: GridPoint, end: GridPoint, way: Way) -> GridPoint {
-  if @stages.is_empty() { return end }
-
-  // A point on a border has no zone to keep to, and so a region's corners stay its corners.
-  zone = @origin(way, least_reach).zone_at(start) else return end
-  margin = if way == :back { ground_margin } else { 0.0 }
-  @destination(way, margin).nearest_in(zone, end) else end
+  @grid.point(@route(way).move_point(@grid.nearest(point)))
 }
 
 fn Warp.move_line(self, line: [Point], way: Way, leeway: Share) -> List<List<Point>>
@@ -170,146 +103,19 @@ fn Warp.move_line(self, line: [Point], way: Way, leeway: Share) -> List<List<Poi
 
   var pieces = List<List<Point>>()
   for part in clip(line, @frame) {
-    path = @move_path(part.map(point => @grid.nearest(point)), way, leeway)
-    if path.size > 1 { pieces.push(@draw(path)) }
+    path = @route(way).move_path(part.map(point => @grid.nearest(point)), leeway)
+    if path.size > 1 { pieces.push(@grid.points(path)) }
   }
 
   pieces
 }
 
-fn Warp.move_polygon(self, polygon: Polygon, way: Way, leeway: Share) -> CarriedPolygon
-    fails CarryProblem {
-  // The area is that of the rings that come back.
-  claim if succeeds {
-    outer = @move_ring(polygon.outline, way, leeway)
-    inner = polygon.holes.map(hole => @move_ring(hole, way, leeway))
-    enclosed = shoelace(outer).abs() - inner.sum(hole => shoelace(hole).abs())
-    identical(result.polygon.outline, @draw(outer))
-      and identical(result.polygon.holes, inner.map(hole => @draw(hole)))
-      and identical(result.area, @grid.area(F64(enclosed) / 2.0))
+fn Warp.route(self, way: Way) -> Route {
+  Route {
+    way,
+    grid: @grid,
+    stages: @timeline.stages,
+    ground: @timeline.ground,
+    cartogram: @cartogram,
   }
-
-  // It says that a ring has turned round just when one of those has.
-  claim if succeeds {
-    result.has_turned_ring
-      == (is_turned(polygon.outline, @move_ring(polygon.outline, way, leeway))
-        or any hole in polygon.holes { is_turned(hole, @move_ring(hole, way, leeway)) })
-  }
-
-  check_ring(polygon.outline, @frame)
-  for hole in polygon.holes { check_ring(hole, @frame) }
-
-  outline = @move_ring(polygon.outline, way, leeway)
-  holes = polygon.holes.map(hole => @move_ring(hole, way, leeway))
-  doubled = twice_signed_area(outline, at => at).abs()
-    - holes.sum(hole => twice_signed_area(hole, at => at).abs())
-  CarriedPolygon {
-    polygon: Polygon { outline: @draw(outline), holes: holes.map(hole => @draw(hole)) },
-    area: @grid.area(F64(doubled) / 2.0),
-    has_turned_ring: has_turned(polygon.outline, outline)
-      or any i, hole in polygon.holes { has_turned(hole, holes[i]) },
-  }
-}
-
-fn has_turned(given: [Point], carried: [GridPoint]) -> Bool {
-  claim result == is_turned(given, carried)
-
-  direction(given) * twice_signed_area(carried, at => at).sign() < 0
-}
-
-fn check_ring(ring: [Point], frame: Frame) fails CarryProblem {
-  for point in ring {
-    if not point.is_finite() { fail :not_finite(point) }
-    if not frame.has(point) { fail :outside_frame(point) }
-  }
-}
-
-fn Warp.move_ring(self, ring: [Point], way: Way, leeway: Share) -> List<GridPoint> {
-  corners = ring.map(point => @grid.nearest(point))
-  first = corners.first() else return []
-  var moved = @move_path(corners + [first], way, leeway)
-
-  // That has come back to its start, unless it shrank to one point.
-  if moved.size > 1 { _ = moved.pop() }
-  if corners.size > 1 and corners.last() == first { moved.push(moved[0]) }
-  moved
-}
-
-fn Warp.draw(self, path: [GridPoint]) -> List<Point> { path.map(at => @grid.point(at)) }
-
-// Each edge is moved alone, so its points don't depend on what else lists it.
-fn Warp.move_path(self, path: [GridPoint], way: Way, leeway: Share) -> List<GridPoint> {
-  var moved = List<GridPoint>()
-  for i in 1..path.size { moved.append(@move_edge(path[i - 1], path[i], way, leeway)) }
-  moved.dedup()
-  moved
-}
-
-// Straightening and lightening can depend on the direction, so an edge is always worked out from
-// its lower end.
-fn Warp.move_edge(
-  self,
-  from: GridPoint,
-  to: GridPoint,
-  way: Way,
-  leeway: Share,
-) -> List<GridPoint> {
-  if (from.x, from.y) <= (to.x, to.y) { return @lighten(@trace_edge(from, to, way), way, leeway) }
-  @lighten(@trace_edge(to, from, way), way, leeway).reversed()
-}
-
-// An edge gets the same points whichever way it runs.
-pub proof fn edges_run_either_way(warp: Warp, a: GridPoint, b: GridPoint, way: Way, leeway: Share) {
-  require a != b
-  claim warp.move_edge(a, b, way, leeway) == warp.move_edge(b, a, way, leeway).reversed()
-}
-
-// A leeway only leaves points out of an edge, and none that's farther off than it allows.
-pub proof fn edges_stay_near(warp: Warp, a: GridPoint, b: GridPoint, way: Way, leeway: Share) {
-  require (a.x, a.y) <= (b.x, b.y)
-  claim warp.move_edge(a, b, way, 0.0) == warp.trace_edge(a, b, way)
-  claim if warp.move_edge(a, b, way, leeway) returns light {
-    full = warp.trace_edge(a, b, way)
-    light == full or is_lighter(light, full, leeway * warp.grid.longer_side())
-  }
-}
-
-fn Warp.trace_edge(self, from: GridPoint, to: GridPoint, way: Way) -> List<GridPoint> {
-  var path: List<GridPoint> = [from, to]
-  for index in 0..@stages.size { path = straighten(@leg(index, way).carry_path(path), slack) }
-  path[0] = @keep_in_zone(from, path[0], way)
-  path[path.size - 1] = @keep_in_zone(to, path[path.size - 1], way)
-  path
-}
-
-// Leaves out most of the points that an edge got. The leeway alone would let a shortcut clip a
-// region or miss one, so each also has to pass through the same zones as the points it replaces.
-fn Warp.lighten(self, take path: List<GridPoint>, way: Way, leeway: Share) -> List<GridPoint> {
-  claim result == path or is_lighter(result, path, leeway * @grid.longer_side())
-
-  if leeway == 0.0 or path.size <= 2 { return path }
-
-  chart = @destination(way, border_margin * @grid.longer_side())
-  straighten_where(path, leeway * @grid.longer_side(), run => {
-    // A shortcut with no length would merge its ends, which may be the caller's own points.
-    shortcut = [run[0], run[run.size - 1]]
-    shortcut[0] != shortcut[1] and chart.itinerary(shortcut) == chart.itinerary(run)
-  })
-}
-
-// Returns the map that one way starts on.
-fn Warp.origin(self, way: Way, margin: F64) -> Chart {
-  match way {
-    :there => Chart { leg: @leg(0, :there), zones: @ground_zones, margin }
-    :back => Chart { leg: @leg(0, :back), zones: @cartogram_zones, margin }
-  }
-}
-
-fn Warp.destination(self, way: Way, margin: F64) -> Chart {
-  @origin(if way == :there { :back } else { :there }, margin)
-}
-
-// The way back goes through the stages from last to first.
-fn Warp.leg(self, index: Int, way: Way) -> Leg {
-  @stages[if way == :there { index } else { @stages.size - 1 - index }].leg(way)
 }

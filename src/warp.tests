@@ -1,8 +1,2 @@
-import /test/maps/west_and_east { resized_pair }
-
-// Rounding can do this to an edge where the ground is squeezed to almost nothing.
-test "an edge whose ends landed on one point isn't lightened to nothing" {
-  warp = resized_pair(3.0, 1.0).warp
-  path: List<GridPoint> = [9, 14, 9].map(x => GridPoint { x, y: 9 })
-  expect warp.lighten(path, each(:there, :back), 1.0) == path
-}
+// Lets the tests of a route have a real one.
+pub fn route_of(warp: Warp, way: Way) -> Route { warp.route(way) }

@@ -3,14 +3,17 @@
 
 import vectors { Vec2 }
 import ./borders { Ring }
-import ./grid { GridPoint, weighted_mean }
+import ./grid { GridPoint, max_rounding, weighted_mean }
 import ./leg { Leg }
 import ./mesh { Mesh }
 import ./nearby { distance_to_segment }
 
-// The map as it is at the start of a leg. `zones` has the zone of each triangle, and a place that's
-// within `margin` cells of a border is in none.
-pub data Chart { leg: Leg, zones: [u32], margin: F64 }
+// The zone of each of a mesh's triangles. Its borders may be `blur` cells from the ones that the
+// caller has.
+pub data Zoning { zones: List<u32> = [], blur: F64 = 0.0 }
+
+// The map as it is at the start of a leg.
+pub data Chart { leg: Leg, zoning: read Zoning }
 
 // Returns the zone of each triangle. Zones are numbered as the rings come to them, so a zone has
 // the same number in every stage's mesh.
@@ -40,16 +43,29 @@ fn fill(edit zones: [u32?], mesh: Mesh, first: Int, zone: u32) {
   }
 }
 
-// Returns the zone that a point is in, or none if it's on a border.
-pub fn Chart.zone_at(self, point: GridPoint) -> u32? {
-  triangle = @leg.locate(point)
-  if @is_on_border(point, triangle) { none } else { @zones[triangle] }
+// A point that was at `start` on one chart has been carried to `end` on another. Where the ground
+// is squeezed, rounding can take it across a border on the way, and this puts it back.
+pub fn keep_in_zone(
+  origin: Chart,
+  start: GridPoint,
+  destination: Chart,
+  end: GridPoint,
+) -> GridPoint {
+  // A point on a border has no zone to keep to, and so a region's corners stay its corners.
+  zone = origin.zone_at(start, max_rounding) else return end
+  destination.nearest_in(zone, end) else end
 }
 
-// Returns a point that's in a zone, and is as near to the given one as the zone's triangles allow.
-// It's none if they're all too thin to be sure of holding a grid point.
-pub fn Chart.nearest_in(self, zone: u32, point: GridPoint) -> GridPoint? {
-  if @zone_at(point) == zone { return point }
+// Returns the zone that a point is in, or none if it's within `margin` cells of a border.
+fn Chart.zone_at(self, point: GridPoint, margin: F64) -> u32? {
+  triangle = @leg.locate(point)
+  if @is_on_border(point, triangle, margin) { none } else { @zoning.zones[triangle] }
+}
+
+// Returns a point that's in a zone despite the blur, and is as near to the given one as the zone's
+// triangles allow. It's none if they're all too thin to be sure of holding a grid point.
+fn Chart.nearest_in(self, zone: u32, point: GridPoint) -> GridPoint? {
+  if @zone_at(point, @zoning.blur) == zone { return point }
 
   Leg { mesh, before, .. } = @leg
   var best: GridPoint? = none, least = F64.infinity()
@@ -60,7 +76,8 @@ pub fn Chart.nearest_in(self, zone: u32, point: GridPoint) -> GridPoint? {
 
     // Rounding moves a place by under three quarters of a cell.
     corners = mesh.corners(triangle).map(corner => point.to(before[corner]))
-    if @zones[triangle] == zone and way_inside(corners, @margin + 0.75) is some(offset) {
+    if @zoning.zones[triangle] == zone
+        and way_inside(corners, @zoning.blur + 0.75) is some(offset) {
       if offset.length() < least { (best, least) = (point.moved(offset), offset.length()) }
     }
 
@@ -94,31 +111,31 @@ fn way_inside(corners: [Vec2<F64>], depth: F64) -> Vec2<F64>? {
   feet.min_by(foot => foot.length())
 }
 
-// Returns the zones that a path passes through, in order. Touching one or running along its border
-// doesn't count.
-pub fn Chart.itinerary(self, path: [GridPoint]) -> List<u32> {
+// Returns the zones that a path passes through, in order. It has to get more than `margin` cells
+// into one, so touching it or running along its border doesn't count.
+pub fn Chart.itinerary(self, path: [GridPoint], margin: F64) -> List<u32> {
   var passed = List<u32>()
   for span in @leg.spans(path) {
-    zone = @zones[span.triangle]
+    zone = @zoning.zones[span.triangle]
     if passed.last() == zone { continue }
 
     // A span's middle is at least half as far inside its triangle as any other place on it.
     middle = weighted_mean([span.from, span.to], [1, 1])
-    if not @is_on_border(middle, span.triangle) { passed.push(zone) }
+    if not @is_on_border(middle, span.triangle, margin) { passed.push(zone) }
   }
 
   passed
 }
 
 // Spreads out from the triangle that holds a point, across the sides that are within the margin.
-fn Chart.is_on_border(self, point: GridPoint, triangle: Int) -> Bool {
+fn Chart.is_on_border(self, point: GridPoint, triangle: Int, margin: F64) -> Bool {
   Leg { mesh, before, .. } = @leg
   var reached: List<Int> = [triangle], searched = 0
   while reached.get(searched) is some(next) {
     searched += 1
     for side in 3 * next..3 * next + 3 {
       (from, to) = (before[mesh.from(side)], before[mesh.to(side)])
-      if distance_to_segment(point, from, to) > @margin { continue }
+      if distance_to_segment(point, from, to) > margin { continue }
       if mesh.is_border(side) { return true }
       if mesh.twin(side) is some(twin) { reached.push_unique(twin / 3) }
     }

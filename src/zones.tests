@@ -25,7 +25,8 @@ fn route(path: [GridPoint]) -> Text {
   samples = path_of([(1, 1), (3, 3), (5, 3)]).map(it => zones[mesh.locate(it, 0, mesh.points)])
   expect Set.of(samples).size == 3 and Set.of(zones).size == 3
 
-  passed = Chart { leg, zones, margin: 100.0 }.itinerary(path)
+  zoning = Zoning { zones }
+  passed = Chart { leg, zoning }.itinerary(path, 100.0)
   passed.map(zone => ["s", "W", "E"][samples.find(zone) else panic("there are three")]).join("")
 }
 
@@ -61,10 +62,13 @@ test "a point that's outside a zone is brought just inside it, even at a sharp c
   points = path_of([(1, 1), (7, 1), (7, 2)])
   var mesh = Mesh(points, GridPoint { x: 8 * unit, y: 8 * unit })
   for i in 0..3 { mesh.add_border(i, (i + 1) % 3) }
-  zones = zones_of(mesh, [Ring { region: 0, corners: [0, 1, 2], is_hole: false }])
+  zoning = Zoning {
+    zones: zones_of(mesh, [Ring { region: 0, corners: [0, 1, 2], is_hole: false }]),
+  }
+
   starts = landmarks(mesh, mesh.points)
   leg = Leg { mesh, before: mesh.points, after: mesh.points, landmarks: starts }
-  chart = Chart { leg, zones, margin: 0.0 }
+  chart = Chart { leg, zoning }
 
   // The zone on the left of the first edge comes first.
   point = GridPoint { x: unit - 8 + Int(x) % 32, y: unit - 8 + Int(y) % 16 }

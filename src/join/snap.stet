@@ -7,13 +7,10 @@
 
 import vectors { vec2 }
 import ../borders { Borders, Ring, edge_key }
-import ../grid { GridPoint, turn }
+import ../grid { GridPoint, max_rounding, turn }
 import ../nearby { PointTree }
 import ../terms/frame { is_in_frame }
 import ../terms/links { Link }
-
-// Rounding to the grid can part borders by nearly this many cells, so no reach is less.
-pub const least_reach = 2.0
 
 // Distances are measured as if each corner were off by this much of a cell. That breaks the ties
 // that round numbers lead to, and in the same way for every edge.
@@ -33,7 +30,7 @@ pub fn snap(given: Borders, far_corner: GridPoint, reach: F64) -> (Borders, Sour
 
 // Returns the rings, once each edge has the points that are on it, or would be but for rounding.
 pub fn snap_finely(borders: Borders) -> List<Ring> {
-  redraw(borders, borders.points, List.filled_by(borders.points.size, i => i), least_reach).0
+  redraw(borders, borders.points, List.filled_by(borders.points.size, i => i), max_rounding).0
 }
 
 // Returns the corners, and the one that each point goes to.

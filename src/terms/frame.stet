@@ -2,8 +2,8 @@
 
 import ../borders { Borders }
 import ../grid { GridPoint }
+import ../stage { Stage }
 import ../step { is_on_same_sides, is_unfolded }
-import ../warp { Stage }
 import ./area { place }
 import ./links { Link, Waypoints, links, edge_key, pieces, renumbered }
 import ./rounds { course, is_numbered, leads_to, redrawn, renumbered_link }

@@ -1,7 +1,7 @@
 // What claims mean by saying that rings have the neighbors that they had, and why rounds keep them.
 
 import ../borders { Borders }
-import ../warp { Stage }
+import ../stage { Stage }
 import ./contact { crosses, has_no_crossing, is_end, lies_on }
 import ./links { Link, Waypoints, are_new, links, edge_key, pieces }
 import ./rounds { Redrawing, is_one_to_one, is_numbered, leads_to, redrawn, renumbered_link }

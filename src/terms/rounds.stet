@@ -1,7 +1,7 @@
 // What claims mean by saying that the borders changed only by the warp's rounds.
 
 import ../borders { Borders, Ring }
-import ../warp { Stage }
+import ../stage { Stage }
 import ./links { Link, Waypoints, are_distinct, are_new, links, pieces, renumbered, split_path }
 
 // A round redraws the rings, and then takes steps that move their points.

@@ -1,7 +1,7 @@
 // What claims mean by saying that shared borders stay shared, and why rounds keep them so.
 
 import ../borders { Borders }
-import ../warp { Stage }
+import ../stage { Stage }
 import ./links { Link, Waypoints, backward, links, pieces }
 import ./rounds {
   Redrawing, course, courses, is_same_but_for_corners, leads_to, redrawn, renumbered_link,
