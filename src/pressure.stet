@@ -7,9 +7,7 @@
 import math
 import vectors { vec2 }
 import ./borders { Borders }
-import ./grid { GridPoint, turn }
-import ./mesh { Mesh }
-import ./springs { Net, Spring, Vector }
+import ./springs { Net, Vector }
 
 // Each region leaks a little, so one that's hemmed in can't build up an unlimited pressure.
 const leak = 0.01
@@ -18,90 +16,6 @@ const leak = 0.01
 // will make up for it.
 const good_enough = 0.05
 const max_adjustments = 20
-
-// A triangle is stiffened if an edge that touches it is this many times its size, or if it's fewer
-// than this many cells high.
-const safe_contrast = 16.0
-const safe_height = 1e5
-
-// A border that's jagged at many scales adds up a strain from each. Stiffening its detail by this
-// power of how fine it is keeps that sum small, so the detail rides along and keeps its shape.
-const detail_stiffening = 0.75
-
-// A ring is thin if it's this many times as long as it's wide. Its triangles then count as tiny or
-// fine only beside a few times its width. Otherwise most would be stiffened, and the rest would
-// have to do all of its shrinking, and be crushed.
-const thin_aspect = 32.0
-const thin_widths = 4.0
-
-// Returns the mesh as a sheet that resists stretching evenly, and slides along the frame.
-pub fn rubber_sheet(mesh: Mesh, borders: Borders, spacings: [F64], far_corner: GridPoint) -> Net {
-  thicknesses = sheet_thicknesses(mesh, spacings, thin_scales(borders))
-  var springs = List<Spring>()
-  for side in 0..mesh.side_count() {
-    var stiffness = thicknesses[side / 3] * side_stiffness(mesh, side)
-    if mesh.twin(side) is some(twin) {
-      if twin < side { continue }
-      stiffness += thicknesses[twin / 3] * side_stiffness(mesh, twin)
-    }
-
-    springs.push(Spring { a: mesh.from(side), b: mesh.to(side), stiffness })
-  }
-
-  freedoms =
-    mesh.points.map(point => vec2(freedom(point.x, far_corner.x), freedom(point.y, far_corner.y)))
-  Net(springs, freedoms)
-}
-
-// Returns how much stiffer than the plain sheet each triangle is. That protects three kinds from
-// being crushed: one that's tiny beside its neighbors, and so bears forces that are large for its
-// size, one in a border's fine detail, and one that's getting too thin for the grid.
-fn sheet_thicknesses(mesh: Mesh, spacings: [F64], scales: [F64]) -> List<F64> {
-  lengths = List.filled_by(mesh.side_count(), side => mesh.length(side))
-  var longest_at = List.filled(mesh.points.size, 0.0)
-  for side, length in lengths {
-    for end in [mesh.from(side), mesh.to(side)] { longest_at[end] = max(longest_at[end], length) }
-  }
-
-  List.filled_by(mesh.triangle_count(), triangle => {
-    [a, b, c] = mesh.corners(triangle)
-    base = max(lengths[3 * triangle], max(lengths[3 * triangle + 1], lengths[3 * triangle + 2]))
-    height = F64(mesh.twice_area(triangle, mesh.points)) / base
-    scale = max(scales[a], max(scales[b], scales[c]))
-    load = min(scale, max(longest_at[a], max(longest_at[b], longest_at[c])))
-    fineness = min(min(scale, spacings[a]), min(spacings[b], spacings[c])) / (safe_contrast * base)
-    max(1.0, max(load / (safe_contrast * base), fineness.pow(detail_stiffening)))
-      * max(1.0, safe_height / height)
-  })
-}
-
-// Returns, for each point, the most that a triangle there is compared with if its ring is thin.
-fn thin_scales(borders: Borders) -> List<F64> {
-  var scales = List.filled(borders.points.size, F64.infinity())
-  for ring in borders.rings {
-    area = F64(ring.twice_signed_area(borders.points).abs()) / 2.0
-    if area == 0.0 { continue }
-
-    length = ring.span(borders.points)
-    width = area / length
-    if length < thin_aspect * width { continue }
-    for corner in ring.corners { scales[corner] = min(scales[corner], thin_widths * width) }
-  }
-
-  scales
-}
-
-fn freedom(at: Int, end: Int) -> F64 {
-  if 0 < at < end { 1.0 } else { 0.0 }
-}
-
-// Returns half the cotangent of the angle that faces a side. With that stiffness, springs act as an
-// even sheet would, whatever the triangles' shapes.
-fn side_stiffness(mesh: Mesh, side: Int) -> F64 {
-  (a, b) = (mesh.points[mesh.from(side)], mesh.points[mesh.to(side)])
-  apex = mesh.points[mesh.opposite(side)]
-  apex.to(a).dot(apex.to(b)) / (2.0 * F64(turn(a, b, apex)))
-}
 
 // Returns a move for each point, such that the regions grow by about the amounts in `wanted`.
 //

@@ -4,6 +4,7 @@ import ./join { join }
 import ./layout { triangulate }
 import ./refine { refine }
 import ./shapes { Point, Polygon, Region }
+import ./sheet { rubber_sheet }
 import /test/helpers/sketch { page, region }
 
 // Asks for each region to grow by a small share of its area, and returns the shares that they do.

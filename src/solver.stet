@@ -8,8 +8,9 @@ import ./grid { GridPoint }
 import ./layout { triangulate }
 import ./mesh { Mesh }
 import ./pace { Goals }
-import ./pressure { push, rubber_sheet }
+import ./pressure { push }
 import ./refine { refine }
+import ./sheet { rubber_sheet }
 import ./stage { Stage, Timeline }
 import ./step { Rules, is_on_same_sides, is_unfolded, take_step }
 import ./targets { total_error }

@@ -2,9 +2,9 @@ import random
 import ./grid { Grid }
 import ./join { join }
 import ./layout { triangulate }
-import ./pressure { rubber_sheet }
 import ./refine { refine }
 import ./shapes { Point, Polygon, Region }
+import ./sheet { rubber_sheet }
 import /test/helpers/sketch { page }
 
 test "springs in a row share a pull, and a held axis doesn't move" {
