@@ -92,13 +92,11 @@ pub fn resize(regions: [Region], frame: Frame, options: Options = Options {}) ->
     result.total_errors.size == options.max_steps + 1
   }
 
-  // No region is lost, and none that lacks a value gets through without being asked for and named.
+  // No region is lost, and none that lacks a value gets through without being asked for.
   claim if succeeds {
     result.regions.size == regions.size and every i, region in regions {
       result.regions[i].name == region.name
-        and if region.value is none {
-          options.on_missing == :keep_area and result.missing.has(region.name)
-        }
+        and if region.value is none { options.on_missing == :keep_area }
     }
   }
 

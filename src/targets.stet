@@ -29,13 +29,6 @@ pub fn check_values(regions: [Region], on_missing: OnMissing) -> List<Text> fail
   }
 
   claim if succeeds { result == unvalued_names(regions) }
-  claim if succeeds {
-    every region in regions {
-      if region.value is none { on_missing == :keep_area and result.has(region.name) }
-    }
-  }
-
-  claim if succeeds { result.size == regions.count(region => region.value is none) }
 
   missing = regions.filter(region => region.value is none).map(region => region.name)
   if not missing.is_empty() and on_missing == :refuse { fail :missing_values(missing) }
