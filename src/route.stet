@@ -88,7 +88,8 @@ fn Route.lighten(self, take path: List<GridPoint>, leeway: Share) -> List<GridPo
 }
 
 // Returns where a point comes to rest, given where it started and where the last leg left it.
-fn Route.settle(self, start: GridPoint, end: GridPoint) -> GridPoint {
+// It's inline so that carrying one point needn't build the route in memory.
+inline fn Route.settle(self, start: GridPoint, end: GridPoint) -> GridPoint {
   if @stages.is_empty() { end } else { keep_in_zone(@origin(), start, @destination(), end) }
 }
 
